@@ -1,0 +1,82 @@
+// The items in a storeroom, and the movements that change them.
+import unicode
+
+pub type Quantity = Int where it >= 0
+pub type Amount = Int where it >= 1
+pub type Name = Text where is_name(it)
+
+pub data Item { name: Name, quantity: Quantity }
+
+// Items are never removed or reordered, because the notebook refers to each by its position.
+pub data Stock { items: List<Item> = [] }
+
+pub type Action = listed | came_in(Amount) | went_out(Amount) | counted(Quantity)
+pub data Movement { name: Name, action: Action }
+
+pub type Refusal = already_listed(Name) | not_listed(Name) | too_few(Item) | too_many(Name)
+
+pub Refusal is Shown {
+  fn text(self) -> Text {
+    match self {
+      :already_listed(name) => "\"{name}\" is already an item."
+      :not_listed(name) => "There is no item \"{name}\". Check its spelling, or list it with `new`."
+      :too_few(item) =>
+        "The stock of \"{item.name}\" is only {item.quantity}. If that is wrong, use `count`."
+      :too_many(name) => "That would be more \"{name}\" than the recorder can count."
+    }
+  }
+}
+
+fn is_name(text: Str) -> Bool {
+  not text.is_empty() and not text.char_list().any(c => c.is_unsafe_to_print())
+}
+
+// Evens out capitals, spaces and accents, so that every way of typing a name finds the same item.
+pub fn parse_name(typed: Str) -> Name? { Name.of(unicode.name_key(typed).words().list().join(" ")) }
+
+spec fn quantity_after(before: Int, action: Action) -> Int {
+  match action {
+    :listed => before
+    :came_in(amount) => before + amount
+    :went_out(amount) => before - amount
+    :counted(quantity) => quantity
+  }
+}
+
+pub fn Stock.apply(edit self, movement: Movement) {
+  // A movement that's refused changes nothing.
+  claim if fails { self == old self }
+
+  // One that's accepted changes the item that it names by just what it says, and no other item.
+  claim if succeeds and movement.action is :listed {
+    @items == old @items + [Item { name: movement.name, quantity: 0 }]
+  }
+
+  claim if succeeds and movement.action is not :listed {
+    @items.size == (old @items).size and any moved in 0..@items.size {
+      @items[moved].name == movement.name
+        and (old @items)[moved].name == movement.name
+        and @items[moved].quantity == quantity_after((old @items)[moved].quantity, movement.action)
+        and every at in 0..@items.size { at == moved or @items[at] == (old @items)[at] }
+    }
+  }
+
+  name = movement.name
+  position = @items.find_where(item => item.name == name) else {
+    if movement.action is not :listed { fail Refusal.not_listed(name) }
+    @items.push(Item { name, quantity: 0 })
+    return
+  }
+
+  held = @items[position].quantity
+  @items[position].quantity = match movement.action {
+    :listed => fail Refusal.already_listed(name)
+    :came_in(amount) => held.checked_add(amount) else fail Refusal.too_many(name)
+    :went_out(amount) => Quantity.of(held - amount) else fail Refusal.too_few(@items[position])
+    :counted(quantity) => quantity
+  }
+}
+
+pub fn Stock.quantity(self, name: Str) -> Quantity? {
+  @items.first_where(item => item.name == name)?.quantity
+}
