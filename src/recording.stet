@@ -1,0 +1,41 @@
+// The commands that are used through the day.
+import error
+import unicode
+import ./disk
+import ./stock { Action, Movement }
+
+pub fn start(folder: Path) {
+  disk.start(folder)
+  Console.print("Started an empty storeroom. List its items with `new`.")
+}
+
+pub fn record(folder: Path, words: [Text], action: Action) {
+  name = stock.parse_name(words.join(" "))
+    else fail error.other("An item's name can't be blank, or have control characters.")
+  storeroom = disk.change(folder, (edit room) => room.record(Movement { name, action }))
+  quantity = storeroom.stock.quantity(name) else panic("an item that has just moved is listed")
+  Console.print("Saved. {name}: {quantity}")
+}
+
+pub fn show_stock(folder: Path) {
+  items = disk.load(folder).stock.items.sorted_by(item => item.name[..])
+  if items.is_empty() { return Console.print("There are no items yet.") }
+
+  rows: List<List<Text>> = items.map(item => [item.name, "{item.quantity}"])
+  Console.print(unicode.format_table(rows, [:left, :right]).trim_end())
+}
+
+pub fn show_status(folder: Path) {
+  storeroom = disk.load(folder)
+  Console.print("Movements since the last closing: {storeroom.movements.size}")
+  for movement in storeroom.movements { Console.print("  {as_command(movement)}") }
+}
+
+fn as_command(movement: Movement) -> Text {
+  match movement.action {
+    :listed => "new {movement.name}"
+    :came_in(amount) => "in {amount} {movement.name}"
+    :went_out(amount) => "out {amount} {movement.name}"
+    :counted(quantity) => "count {quantity} {movement.name}"
+  }
+}

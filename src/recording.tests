@@ -1,0 +1,62 @@
+import server/scenarios {
+  check_all_or_nothing, check_concurrent, read_file_bytes, run_command, write_file,
+}
+import ./shop { in_stocked_shop, on_new_computer, refusal, run, working_file }
+
+test "a day's movements are saved and shown" with scenarios {
+  in_stocked_shop(() => {
+    expect run("out 3 Rice") == "Saved. rice: 17\n"
+    expect run("count 7 palm oil") == "Saved. palm oil: 7\n"
+    expect run("stock") == "palm oil   7\nrice      17\n"
+    expect run("status").ends_with("  in 8 palm oil\n  out 3 rice\n  count 7 palm oil\n")
+  })
+}
+
+test "a command that's refused changes nothing" with scenarios {
+  in_stocked_shop(() => {
+    before = read_file_bytes(working_file)
+    expect run_command("out 21 rice")
+      == refusal(`The stock of "rice" is only 20. If that is wrong, use ` + "`count`.")
+    expect run_command("new RICE") == refusal(`"rice" is already an item.`)
+    expect run_command("start") == refusal("There is already a storeroom here.")
+    expect run_command("in 1 rise").exit_code == 1
+    for bad in ["in 0 rice", "out -1 rice", "count -1 rice", "in 1.5 rice", "in 1"] {
+      expect run_command(bad).exit_code == 2
+    }
+
+    expect read_file_bytes(working_file) == before
+  })
+}
+
+test "lost files aren't taken for an empty storeroom" with scenarios {
+  on_new_computer(() => {
+    outcome = run_command(each("stock", "new rice"))
+    expect outcome.exit_code == 1 and outcome.stderr.contains("There is no storeroom here.")
+  })
+}
+
+test "a damaged file is neither used nor overwritten" with scenarios {
+  in_stocked_shop(() => {
+    var file = read_file_bytes(working_file) else panic("the shop has been started")
+    file[file.size / 2] ^= 1
+    write_file(working_file, file)
+
+    outcome = run_command(each("stock", "in 1 rice"))
+    expect outcome.exit_code == 3 and outcome.stderr.contains("The working file is damaged.")
+    expect run_command("start").exit_code == 1
+    expect read_file_bytes(working_file) == file
+  })
+}
+
+test "whatever fails, a storeroom is started whole or not at all" with scenarios {
+  on_new_computer(() => check_all_or_nothing("start", reads: ["stock"]))
+}
+
+test "whatever fails, a movement is saved whole or not at all" with scenarios {
+  in_stocked_shop(() => check_all_or_nothing("out 3 rice", reads: ["stock", "status"]))
+}
+
+test "two people at once act as if one came after the other" with scenarios {
+  other = each("out 15 rice", "in 1 rice", "stock")
+  in_stocked_shop(() => check_concurrent("out 10 rice", other, reads: ["stock", "status"]))
+}

@@ -1,0 +1,32 @@
+// Helpers for the tests that run the real main on a simulated machine.
+import server/scenarios { CommandResult, run_command }
+import ./main
+
+pub const working_file = "data/paperstock/storeroom"
+
+pub fn on_new_computer(scene: fn()) {
+  scenarios.run(main.main, autostart: false, settings: ["XDG_DATA_HOME=data"], scene)
+}
+
+// The storeroom has 20 of rice and 8 of palm oil, and has never been closed.
+pub fn in_stocked_shop(scene: fn()) {
+  on_new_computer(() => {
+    run_all(["start", "new rice", "new palm oil", "in 20 rice", "in 8 palm oil"])
+    scene()
+  })
+}
+
+// Runs a command that has to succeed, and returns what it printed.
+pub fn run(command: Str, input: Str = "") -> Text {
+  outcome = run_command(command, input: input)
+  expect outcome == CommandResult { stdout: outcome.stdout }
+  outcome.stdout
+}
+
+pub fn run_all(commands: [Str]) {
+  for command in commands { _ = run(command) }
+}
+
+pub fn refusal(message: Str, exit_code: Int = 1) -> CommandResult {
+  CommandResult { exit_code, stderr: "paperstock: {message}\n" }
+}
