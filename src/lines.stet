@@ -1,0 +1,113 @@
+// One line of the notebook: a number, up to five groups of content, and a last group that checks
+// it.
+//
+//     12: 4K7A 09TE W3C1 HH2P
+//
+// Notebooks outlive this program's versions, so nothing about how a line is written may change.
+import sha256
+import ./symbols { Symbol, base }
+
+pub const group_size = 4
+pub const max_content_size = 20
+pub const check_size = 4
+
+pub type LineNumber = Int where it >= 1
+
+// A digest of all the earlier entries. A line only passes its check in the notebook that it's from.
+pub type Chain = [u8; 32]
+
+pub data Line { number: LineNumber, symbols: List<Symbol> }
+
+// A line as it was typed, with none for each character that couldn't be read.
+pub data Typed { number: LineNumber, marks: List<Symbol?> }
+
+// reciprocals[n] * n is 1, modulo the base.
+const reciprocals: [Symbol; 24] = [
+  0, 1, 15, 10, 22, 6, 5, 25, 11, 13, 3, 8, 17, 9, 27, 2, 20, 12, 21, 26, 16, 18, 4, 24,
+]
+
+// The weights are a Cauchy matrix, which makes the check a Reed-Solomon code: two lines of one size
+// that both pass in the same place differ in at least five symbols.
+fn weight(row: Int, position: Int) -> Symbol { reciprocals[max_content_size + row - position] }
+
+fn weighted_sum(row: Int, content: [Symbol]) -> Int {
+  var sum = 0
+  for position, symbol in content { sum += weight(row, position) * symbol }
+  sum
+}
+
+// Ties a check to the line's place in the notebook, and to its size.
+fn salt(chain: Chain, number: LineNumber, content_size: Int) -> [u8; 32] {
+  sha256.sha256(concat([chain, "line {number} of size {content_size}"]))
+}
+
+fn check_symbol(row: Int, salted: [u8; 32], content: [Symbol]) -> Symbol {
+  (Int(salted[row]) + weighted_sum(row, content)) % base
+}
+
+pub fn Line.with_check(chain: Chain, number: LineNumber, content: [Symbol]) -> Line {
+  require is_content_size(content.size)
+
+  salted = salt(chain, number, content.size)
+  check_group = List.filled_by(check_size, row => check_symbol(row, salted, content))
+  Line { number, symbols: content + check_group }
+}
+
+// Groups are always whole, so a character that's dropped or added never goes unnoticed.
+fn is_content_size(size: Int) -> Bool { 0 < size <= max_content_size and size % group_size == 0 }
+
+pub fn Line.passes(self, chain: Chain) -> Bool {
+  size = @symbols.size - check_size
+  if not is_content_size(size) { return false }
+
+  salted = salt(chain, @number, size)
+  every row in 0..check_size {
+    @symbols[size + row] == check_symbol(row, salted, @symbols[..size])
+  }
+}
+
+pub fn Line.content(self) -> [Symbol] {
+  require @symbols.size >= check_size
+
+  @symbols[..@symbols.size - check_size]
+}
+
+fn in_groups(characters: [Char]) -> Text {
+  var text = ""
+  for position, character in characters {
+    if position > 0 and position % group_size == 0 { text.push(' ') }
+    text.push_char(character)
+  }
+
+  text
+}
+
+pub Line is Shown {
+  fn text(self) -> Text {
+    "{@number}: {in_groups(@symbols.map(symbol => symbols.to_char(symbol)))}"
+  }
+}
+
+const separators = ascii_set(" \t:.,-")
+
+// Returns none unless the text begins with a line number. Spacing after that doesn't matter.
+pub fn parse(text: Str) -> Typed? {
+  parts = text.split_in(separators).filter(part => not part.is_empty())
+  number = try parse_number(try parts.first())
+  Typed { number, marks: parts[1..].join("").char_list().map(c => symbols.from_char(c)) }
+}
+
+fn parse_number(label: Str) -> LineNumber? {
+  var digits = ""
+  for character in label.chars {
+    digits.push_char(symbols.to_char(try symbols.from_char(character)))
+  }
+
+  LineNumber.of(try digits.to_int())
+}
+
+// Returns none if any character couldn't be read.
+pub fn Typed.line(self) -> Line? {
+  readable = @marks.filter_map(mark => mark)
+  if readable.size == @marks.size { Line { number: @number, symbols: readable } } else { none }
+}
