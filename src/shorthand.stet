@@ -1,0 +1,122 @@
+// Spells an entry in as few symbols as is practical. README.md describes the format, which can't
+// change.
+import ./changes { Changes }
+import ./stock { Name }
+import ./symbols { Symbol, base }
+
+pub data Entry { days_since_last: Int, changes: Changes }
+
+// Symbols below this end a number, and the others say that more of it follows.
+const final_digits = 16
+const leading_digits = base - final_digits
+
+// In a name, the symbols 0 to 25 are the letters a to z.
+const space: Symbol = 26
+const other_byte: Symbol = 27
+const end_of_name: Symbol = 28
+
+pub fn number(value: Int) -> List<Symbol> {
+  require value >= 0
+
+  var digits: List<Symbol> = [value % final_digits], rest = value / final_digits
+  while rest > 0 {
+    digits.insert(0, final_digits + (rest - 1) % leading_digits)
+    rest = (rest - 1) / leading_digits
+  }
+
+  digits
+}
+
+// Bytes are counted from '0', so that the digits in a name such as "rice 50kg" are short.
+fn name(text: Name) -> List<Symbol> {
+  var spelled = List<Symbol>()
+  for byte in text.bytes {
+    match byte {
+      'a'..='z' => spelled.push(Int(byte - 'a'))
+      ' ' => spelled.push(space)
+      else => spelled += [other_byte] + number(Int(byte -% '0'))
+    }
+  }
+
+  spelled + [end_of_name]
+}
+
+// A sign shares a symbol with a count that's usually small.
+fn count_and_sign(count: Int, is_negative: Bool) -> List<Symbol> {
+  number(2 * count + Int(is_negative))
+}
+
+pub fn encode(entry: Entry) -> List<Symbol> {
+  var spelled = count_and_sign(entry.days_since_last.abs(), entry.days_since_last < 0)
+  spelled += number(entry.changes.new_names.size)
+  for new_name in entry.changes.new_names { spelled += name(new_name) }
+
+  var unchanged = 0
+  for amount in entry.changes.amounts {
+    if amount == 0 {
+      unchanged += 1
+    } else {
+      spelled += count_and_sign(unchanged, amount < 0) + number(amount.abs())
+      unchanged = 0
+    }
+  }
+
+  spelled
+}
+
+// Its methods take a value off the front of `rest`, or return none if that's malformed.
+pub data Reader { rest: [Symbol] }
+
+fn Reader.symbol(edit self) -> Symbol? {
+  symbol = try @rest.first()
+  @rest = @rest[1..]
+  symbol
+}
+
+pub fn Reader.number(edit self) -> Int? {
+  var value = 0
+  loop {
+    digit = try @symbol()
+    if digit < final_digits {
+      return (try value.checked_mul(final_digits)).checked_add(digit)
+    }
+
+    value = try (try value.checked_mul(leading_digits)).checked_add(digit - final_digits + 1)
+  }
+}
+
+fn Reader.name(edit self) -> Name? {
+  var text = List<u8>()
+  loop {
+    match try @symbol() {
+      shorthand.end_of_name => return Name.of(try text.into_text())
+      shorthand.space => text.push(' ')
+      shorthand.other_byte => text.push((try u8.of(try @number())) +% '0')
+      letter => text.push('a' + u8(letter))
+    }
+  }
+}
+
+// Returns the count, and 1 or -1.
+fn Reader.count_and_sign(edit self) -> (Int, Int)? {
+  both = try @number()
+  (both / 2, if both % 2 == 1 { -1 } else { 1 })
+}
+
+// `item_count` is how many items there were before this entry.
+pub fn decode(spelled: [Symbol], item_count: Size) -> Entry? {
+  var reader = Reader { rest: spelled }
+  (days, direction) = try reader.count_and_sign()
+  var new_names = List<Name>()
+  for _ in 0..try reader.number() { new_names.push(try reader.name()) }
+
+  var amounts = List.filled(item_count + new_names.size, 0), next = 0
+  while not reader.rest.is_empty() {
+    (unchanged, sign) = try reader.count_and_sign()
+    if unchanged >= amounts.size - next { return none }
+    amounts[next + unchanged] = sign * try reader.number()
+    next += unchanged + 1
+  }
+
+  Entry { days_since_last: direction * days, changes: Changes { new_names, amounts } }
+}
