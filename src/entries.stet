@@ -36,6 +36,7 @@ fn seal(chain: Chain, sealed_size: Int) -> List<Symbol> {
 // Returns the lines that lead from this closing to `stock`, numbered from `first`.
 pub fn Closing.write_entry(self, first: LineNumber, stock: Stock, date: Date) -> List<Line> {
   require changes.can_follow(@stock, stock)
+  claim every at, line in result { line.number == first + at }
 
   spelled = shorthand.encode(Entry {
     days_since_last: Int(date.day_number()) - @date.day_number(),

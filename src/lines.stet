@@ -4,6 +4,7 @@
 //     12: 4K7A 09TE W3C1 HH2P
 //
 // Notebooks outlive this program's versions, so nothing about how a line is written may change.
+import bytes { Bytes }
 import sha256
 import ./symbols { Symbol, base }
 
@@ -17,6 +18,7 @@ pub type LineNumber = Int where it >= 1
 pub type Chain = [u8; 32]
 
 pub data Line { number: LineNumber, symbols: List<Symbol> }
+pub Line is Bytes
 
 // A line as it was typed, with none for each character that couldn't be read.
 pub data Typed { number: LineNumber, marks: List<Symbol?> }

@@ -3,6 +3,7 @@ import cli
 import io
 import settings
 import system
+import ./copying
 import ./disk
 import ./recording
 import ./stock { Amount, Quantity }
@@ -21,6 +22,7 @@ type Command =
   | count(quantity: Quantity, item: Words)  // record what is really on the shelf
   | stock                                   // show every item's quantity
   | status                                  // show what isn't on paper yet
+  | close                                   // show the lines to copy into the notebook
 
 type Words = List<Text> where it.size > 0
 
@@ -48,6 +50,7 @@ fn run(options: Options) {
     :count(quantity, item) => recording.record(folder, item, :counted(quantity))
     :stock => recording.show_stock(folder)
     :status => recording.show_status(folder)
+    :close => copying.close(folder)
   }
 }
 

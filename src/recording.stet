@@ -27,6 +27,7 @@ pub fn show_stock(folder: Path) {
 
 pub fn show_status(folder: Path) {
   storeroom = disk.load(folder)
+  Console.print("Lines to copy and confirm: {storeroom.waiting.size}")
   Console.print("Movements since the last closing: {storeroom.movements.size}")
   for movement in storeroom.movements { Console.print("  {as_command(movement)}") }
 }

@@ -27,6 +27,13 @@ pub fn run_all(commands: [Str]) {
   for command in commands { _ = run(command) }
 }
 
+// Closes the day, and returns the lines that it asks to have copied.
+pub fn close_day() -> List<Text> {
+  run("close")
+    .lines()
+    .filter_map(line => if line.get(0)?.is_digit() == true { Text(line) } else { none })
+}
+
 pub fn refusal(message: Str, exit_code: Int = 1) -> CommandResult {
   CommandResult { exit_code, stderr: "paperstock: {message}\n" }
 }

@@ -1,19 +1,69 @@
 // All that the recorder knows about one storeroom.
 import bytes { Bytes }
+import time { Date }
+import ./changes
+import ./entries { Closing }
+import ./lines { Line, LineNumber }
 import ./stock { Movement, Stock }
 
 pub type Storeroom {
-  pub readonly stock: Stock = Stock {},
-  pub readonly movements: List<Movement> = [],
+  pub readonly stock: Stock,
+  pub readonly lines: List<Line>,          // every line so far
+  pub readonly waiting: List<LineNumber>,  // the lines that haven't been typed back
+  pub readonly closing: Closing,           // what all those lines add up to
+  pub readonly movements: List<Movement>,  // what has happened since
 }
+  claim every at, line in @lines { line.number == at + 1 }
+  claim every number in @waiting { number <= @lines.size }
+  claim changes.can_follow(@closing.stock, @stock)
+
+  // The stock never differs from the lines without a movement to bring on the next entry.
+  claim if @movements.is_empty() { @stock == @closing.stock }
+
+  // A line that has been shown never changes.
+  claim every method { @lines.starts_with(old @lines) }
+
+  // A line waits to be copied until it has been confirmed.
+  claim every method {
+    every number in old @waiting { @waiting.has(number) }
+  }
 
 pub Storeroom is Bytes { is_saved = true }
 
-pub fn Storeroom.new() -> Storeroom { Storeroom {} }
+pub fn Storeroom.new() -> Storeroom {
+  closing = Closing.of_blank_notebook()
+  Storeroom { stock: closing.stock, lines: [], waiting: [], closing, movements: [] }
+}
 
 pub fn Storeroom.record(edit self, movement: Movement) {
   claim if fails { self == old self }
 
   @stock.apply(movement)
   @movements.push(movement)
+}
+
+// Movements that cancel out still get an entry. A backup may have been made between them, and only
+// a later entry can tell a restore that the stock in that backup isn't the last word.
+pub fn Storeroom.close(edit self, today: Date) {
+  claim @stock == old @stock and @closing.stock == @stock and @movements.is_empty()
+  claim every number in (old @lines).size + 1..=@lines.size { @waiting.has(number) }
+
+  if @movements.is_empty() { return }
+  entry = @closing.write_entry(@lines.size + 1, @stock, today)
+
+  // The lines are read just as a restore would read them, before anyone is asked to copy them.
+  next = @closing.read_entry(entry) else panic("a new entry can be read")
+  if next.stock != @stock { panic("a new entry gives back the stock") }
+
+  @closing = next
+  @movements.clear()
+  @waiting.extend(entry.map(line => line.number))
+  @lines.extend(entry)
+}
+
+// The next paper entry: all that has been closed, and isn't known to be in the notebook.
+pub fn Storeroom.lines_to_copy(self) -> List<Line> {
+  claim every number in @waiting { result.has(@lines[number - 1]) }
+
+  @waiting.map(number => @lines[number - 1])
 }
