@@ -1,6 +1,12 @@
 // The commands that get the day into the notebook.
+import error
+import io
 import ./calendar
 import ./disk
+import ./keyboard
+import ./lines { Typed }
+import ./slips
+import ./storeroom { Mismatch }
 
 pub fn close(folder: Path) {
   today = calendar.today()
@@ -14,4 +20,40 @@ pub fn close(folder: Path) {
 
   Console.print("Copy this into the notebook, then type it back with `confirm`:\n")
   for line in to_copy { Console.print("{line}") }
+}
+
+// Each line is saved as it's confirmed, and the storeroom isn't locked while she types.
+pub fn confirm(folder: Path) {
+  var waiting = disk.load(folder).waiting, input = io.stdin()
+  if keyboard.is_person() and not waiting.is_empty() {
+    // Typing from the screen would say nothing about what's in the notebook.
+    keyboard.clear_screen()
+    keyboard.say("Type each line from the notebook, with its number. An empty line stops.")
+  }
+
+  while keyboard.next_line(edit input, waiting.first()) is some(typed) {
+    storeroom = disk.change(folder, (edit room) => room.confirm(typed)) catch Mismatch(mismatch) {
+      keyboard.flag(explain(mismatch, typed))
+      continue
+    }
+
+    waiting = storeroom.waiting
+    keyboard.say("Line {typed.number} is right.")
+  }
+
+  if not waiting.is_empty() {
+    numbers = waiting.map(number => "{number}").join(", ")
+    fail error.other("These lines aren't confirmed, and stay in the next entry: {numbers}.")
+  }
+
+  keyboard.say("Every line is confirmed.")
+}
+
+fn explain(mismatch: Mismatch, typed: Typed) -> Text {
+  match mismatch {
+    :no_such_line => "There is no line {typed.number} yet. Check its number."
+    :differs_from(line) =>
+      "Line {line.number} is different. Make sure that the notebook says this, and type it again:\n"
+        + slips.point_out(line, typed)
+  }
 }

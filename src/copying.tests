@@ -1,5 +1,5 @@
-import server/scenarios { check_all_or_nothing, check_concurrent }
-import ./shop { close_day, in_stocked_shop, on_new_computer, run, run_all }
+import server/scenarios { check_all_or_nothing, check_concurrent, run_command, start_command }
+import ./shop { close_day, in_stocked_shop, miscopied, on_new_computer, run, run_all, type_line }
 
 test "there's nothing to copy until something has moved" with scenarios {
   on_new_computer(() => {
@@ -28,4 +28,62 @@ test "whatever fails, a day is closed whole or not at all" with scenarios {
 test "a sale at closing time is in this entry or the next" with scenarios {
   other = each("out 1 rice", "close")
   in_stocked_shop(() => check_concurrent("close", other, reads: ["stock", "status", "close"]))
+}
+
+test "lines that are typed back leave the next entry" with scenarios {
+  in_stocked_shop(() => {
+    monday = close_day()
+    run_all(["out 3 rice"])
+    expect run("confirm", monday.join("\n\n").lower_ascii())
+      == "Line 1 is right.\nLine 2 is right.\nEvery line is confirmed.\n"
+    expect close_day() is [tuesday] and tuesday.starts_with("3: ")
+  })
+}
+
+test "a line that's skipped stays in the next entry, even if the other is typed twice"
+    with scenarios {
+  in_stocked_shop(() => {
+    monday = close_day()
+    outcome = run_command("confirm", input: "{monday[1]}\n{monday[1]}")
+    expect outcome.exit_code == 1 and outcome.stderr.ends_with("stay in the next entry: 1.\n")
+    expect close_day() == [monday[0]]
+  })
+}
+
+test "a miscopied line confirms nothing" with scenarios {
+  in_stocked_shop(() => {
+    monday = close_day()
+    (input, complaint) = each(
+      (miscopied(monday[0], 4), "  {monday[0]}\n      ^\n"),
+      (monday[0].first_bytes(20), "Line 1 is different."),
+      ("9{monday[0]}", "There is no line 91 yet."),
+      ("rice", "A line begins with its number"),
+    )
+    outcome = run_command("confirm", input: input)
+    expect outcome.exit_code == 1 and outcome.stdout.contains(complaint)
+    expect close_day() == monday
+  })
+}
+
+test "at a terminal she can try again, and sales go on while she types" with scenarios {
+  in_stocked_shop(() => {
+    monday = close_day()
+    typing = start_command("confirm", has_terminal: true)
+    type_line(typing, miscopied(monday[0], 4), "Line 1 is different.")
+    type_line(typing, monday[0], "(line 2) ")
+    run_all(["out 3 rice"])
+    type_line(typing, monday[1], "Every line is confirmed.")
+
+    expect typing.wait_for_exit(1s) == 0
+    expect run("status").starts_with("Lines to copy and confirm: 0\n")
+    expect run("stock") == "palm oil   8\nrice      17\n"
+  })
+}
+
+test "whatever fails, a line is confirmed or still waits" with scenarios {
+  in_stocked_shop(() => {
+    monday = close_day()
+    _ = run_command("confirm", input: monday[0])
+    check_all_or_nothing("confirm", input: monday[1], reads: ["stock", "status"])
+  })
 }

@@ -23,6 +23,7 @@ type Command =
   | stock                                   // show every item's quantity
   | status                                  // show what isn't on paper yet
   | close                                   // show the lines to copy into the notebook
+  | confirm                                 // type the lines back from the notebook
 
 type Words = List<Text> where it.size > 0
 
@@ -51,6 +52,7 @@ fn run(options: Options) {
     :stock => recording.show_stock(folder)
     :status => recording.show_status(folder)
     :close => copying.close(folder)
+    :confirm => copying.confirm(folder)
   }
 }
 

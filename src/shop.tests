@@ -1,5 +1,5 @@
 // Helpers for the tests that run the real main on a simulated machine.
-import server/scenarios { CommandResult, run_command }
+import server/scenarios { CommandResult, HostProcess, becomes_true, run_command }
 import ./main
 
 pub const working_file = "data/paperstock/storeroom"
@@ -36,4 +36,14 @@ pub fn close_day() -> List<Text> {
 
 pub fn refusal(message: Str, exit_code: Int = 1) -> CommandResult {
   CommandResult { exit_code, stderr: "paperstock: {message}\n" }
+}
+
+// Returns the line with a wrong character at this offset in its text.
+pub fn miscopied(line: Str, at: Int) -> Text {
+  "{line[..at]}{if line[at] == 'X' { "Y" } else { "X" }}{line[at + 1..]}"
+}
+
+pub fn type_line(process: HostProcess, line: Str, answer: Str) {
+  process.type_text("{line}\n")
+  expect becomes_true(5s, () => process.terminal_output().contains(answer))
 }

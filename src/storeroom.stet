@@ -3,7 +3,7 @@ import bytes { Bytes }
 import time { Date }
 import ./changes
 import ./entries { Closing }
-import ./lines { Line, LineNumber }
+import ./lines { Line, LineNumber, Typed }
 import ./stock { Movement, Stock }
 
 pub type Storeroom {
@@ -24,7 +24,7 @@ pub type Storeroom {
   claim every method { @lines.starts_with(old @lines) }
 
   // A line waits to be copied until it has been confirmed.
-  claim every method {
+  claim every method except [confirm] {
     every number in old @waiting { @waiting.has(number) }
   }
 
@@ -66,4 +66,28 @@ pub fn Storeroom.lines_to_copy(self) -> List<Line> {
   claim every number in @waiting { result.has(@lines[number - 1]) }
 
   @waiting.map(number => @lines[number - 1])
+}
+
+pub type Mismatch = no_such_line | differs_from(Line)
+
+spec fn is_exact(typed: Typed, line: Line) -> Bool {
+  typed.marks.size == line.symbols.size
+    and every at, symbol in line.symbols { typed.marks[at] == symbol }
+}
+
+pub fn Storeroom.confirm(edit self, typed: Typed) {
+  // It takes every character of the line, and nothing else, to confirm it.
+  claim succeeds == (typed.number <= @lines.size and is_exact(typed, @lines[typed.number - 1]))
+  claim if fails { self == old self }
+
+  // That ends the wait for this line alone.
+  claim if succeeds {
+    @waiting == (old @waiting).filter(number => number != typed.number)
+  }
+
+  claim self == Storeroom { ..old self, waiting: @waiting }
+
+  line = @lines.get(typed.number - 1) else fail Mismatch.no_such_line
+  if typed.marks != line.symbols.map(symbol => some(symbol)) { fail Mismatch.differs_from(line) }
+  @waiting.retain(number => number != typed.number)
 }

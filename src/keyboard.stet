@@ -1,0 +1,37 @@
+// Reads notebook lines from standard input. A person at a terminal is prompted, and can try a line
+// again. Piped lines can't be corrected, so they stop at the first mistake.
+import error
+import io
+import unix { Terminal }
+import ./lines { LineNumber, Typed }
+
+pub fn is_person() -> Bool { Terminal.is_terminal(:input) }
+
+// Returns none at the end of the input, or when a person enters an empty line.
+pub fn next_line(edit input: io.Reader, expected: LineNumber?) -> Typed? {
+  loop {
+    if is_person() { io.write_stdout("(line {try expected}) ") }
+    text = (try input.read_line()).utf8_lossy()
+    if text.is_blank() {
+      if is_person() { return none }
+    } else if lines.parse(text) is some(typed) {
+      return typed
+    } else {
+      flag("A line begins with its number, and then a colon or a space.")
+    }
+  }
+}
+
+// Output is written at once, so that it isn't lost if the run is interrupted.
+pub fn say(message: Str) { io.write_stdout("{message}\n") }
+
+pub fn flag(mistake: Str) {
+  say(mistake)
+  if not is_person() {
+    fail error.other("Stopped at that line. The lines before it are saved.")
+  }
+}
+
+pub fn clear_screen() {
+  if is_person() and Terminal.is_terminal(:output) { io.write_stdout("\u{1b}[H\u{1b}[2J") }
+}
