@@ -1,13 +1,17 @@
-// The working file. It's always replaced whole, by one run at a time, and ends with a checksum.
+// The working file, and its backups. Each is written whole and ends with a checksum, and runs take
+// turns to change the working file.
 import bytes
+import codec
+import file_details
 import io
 import sha256
+import time { Date }
 import ./storeroom { Storeroom }
 
 const heading = "paperstock 1\n"
 const checksum_size = 32
 
-pub type Trouble = not_started | already_started | damaged | unsaved(io.Error)
+pub type Trouble = not_started | already_started | damaged | bad_backup | unsaved(io.Error)
 
 pub Trouble is Shown {
   fn text(self) -> Text {
@@ -15,6 +19,7 @@ pub Trouble is Shown {
       :not_started => "There is no storeroom here. Use `start` for a new one."
       :already_started => "There is already a storeroom here."
       :damaged => "The working file is damaged."
+      :bad_backup => "That file is damaged, or isn't a backup."
       :unsaved(cause) => "This may not have been saved, so look at `status` first: {cause}"
     }
   }
@@ -33,6 +38,10 @@ fn checked_contents(file: [u8]) -> [u8]? {
   checked.strip_prefix(heading)
 }
 
+fn encode(storeroom: Storeroom) -> List<u8> { with_checksum(bytes.encode(storeroom)) }
+
+fn decode(file: [u8]) -> Storeroom? { bytes.try_decode<Storeroom>(try checked_contents(file)) }
+
 fn working_file(folder: Path) -> Path { "{folder}/storeroom" }
 
 // The lock is the kernel's, so a run that's killed never leaves it behind.
@@ -45,13 +54,11 @@ pub fn load(folder: Path) -> Storeroom {
     fail Trouble.not_started
   }
 
-  contents = checked_contents(file) else fail Trouble.damaged
-  bytes.try_decode<Storeroom>(contents) else fail Trouble.damaged
+  decode(file) else fail Trouble.damaged
 }
 
 fn save(folder: Path, storeroom: Storeroom) {
-  file = with_checksum(bytes.encode(storeroom))
-  io.save(working_file(folder), file) catch cause { fail Trouble.unsaved(cause) }
+  io.save(working_file(folder), encode(storeroom)) catch cause { fail Trouble.unsaved(cause) }
 }
 
 pub fn start(folder: Path) {
@@ -69,4 +76,32 @@ pub fn change<E>(folder: Path, apply: fn(edit Storeroom) fails E) -> Storeroom {
   apply(edit storeroom)
   save(folder, storeroom)
   storeroom
+}
+
+// Returns the backup's name. That comes from its contents, so it never replaces a different backup.
+// The destination isn't created, since a missing one usually means that a stick isn't plugged in.
+pub fn back_up(folder: Path, destination: Path, today: Date) -> Text {
+  storeroom = load_lasting(folder)
+  file = encode(storeroom)
+  name = "paperstock-{today}-line-{storeroom.lines.size}-{fingerprint(file)}.backup"
+  io.save("{destination}/{name}", file)
+  name
+}
+
+// A run that was killed may have left lines that a power cut would still take back. A backup with
+// those would disagree with the notebook, so they're synced first.
+fn load_lasting(folder: Path) -> Storeroom {
+  _lock = lock(folder)
+  io.sync(folder)
+  load(folder)
+}
+
+fn fingerprint(file: [u8]) -> Text { codec.hex(sha256.sha256(file)[..6]) }
+
+pub fn read_backup(backup: Path) -> Storeroom {
+  decode(io.read(backup)) else fail Trouble.bad_backup
+}
+
+pub fn is_same_disk(folder: Path, other: Path) -> Bool {
+  file_details.metadata(folder, true)?.device == file_details.metadata(other, true)?.device
 }

@@ -3,6 +3,7 @@ import cli
 import io
 import settings
 import system
+import ./backups
 import ./copying
 import ./disk
 import ./recording
@@ -24,6 +25,8 @@ type Command =
   | status                                  // show what isn't on paper yet
   | close                                   // show the lines to copy into the notebook
   | confirm                                 // type the lines back from the notebook
+  | backup(dir: cli.File)                   // save a backup in a folder, such as a USB stick
+  | check(backup: cli.File)                 // say whether a backup is sound
 
 type Words = List<Text> where it.size > 0
 
@@ -53,6 +56,8 @@ fn run(options: Options) {
     :status => recording.show_status(folder)
     :close => copying.close(folder)
     :confirm => copying.confirm(folder)
+    :backup(dir) => backups.make(folder, dir.path())
+    :check(backup) => backups.check(backup.path())
   }
 }
 
@@ -60,7 +65,7 @@ fn main() -> u8 {
   options = cli.read<Options>("paperstock") catch e { return cli.report(e) }
   run(options) catch e {
     exit_code = match e {
-      io.Error(_) | disk.Trouble(:damaged | :unsaved(_)) => disk_trouble
+      io.Error(_) | disk.Trouble(:damaged | :bad_backup | :unsaved(_)) => disk_trouble
       settings.Invalid(_) => bad_setting
       else => refused
     }

@@ -47,3 +47,10 @@ pub fn type_line(process: HostProcess, line: Str, answer: Str) {
   process.type_text("{line}\n")
   expect becomes_true(5s, () => process.terminal_output().contains(answer))
 }
+
+// Makes a backup in the folder "stick", and returns its path.
+pub fn back_up() -> Text {
+  scenarios.write_file("stick/label", "")
+  name = run("backup stick").lines()[0].strip_prefix("Saved ") else panic("it says what it saved")
+  "stick/{name}"
+}
