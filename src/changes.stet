@@ -44,7 +44,7 @@ pub fn Changes.applied_to(self, before: Stock) -> Stock? {
       }
   }
 
-  starting = before.items + @new_names.map(name => Item { name, quantity: 0 })
+  starting = copy before.items + @new_names.map(name => Item { name, quantity: 0 })
   if starting.size != @amounts.size { return none }
 
   var items = List<Item>()

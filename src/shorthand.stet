@@ -89,7 +89,7 @@ fn Reader.name(edit self) -> Name? {
   var text = List<u8>()
   loop {
     match try @symbol() {
-      shorthand.end_of_name => return Name.of(try text.into_text())
+      shorthand.end_of_name => return Name.of(try text.utf8())
       shorthand.space => text.push(' ')
       shorthand.other_byte => text.push((try u8.of(try @number())) +% '0')
       letter => text.push('a' + u8(letter))

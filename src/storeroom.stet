@@ -91,3 +91,34 @@ pub fn Storeroom.confirm(edit self, typed: Typed) {
   if typed.marks != line.symbols.map(symbol => some(symbol)) { fail Mismatch.differs_from(line) }
   @waiting.retain(number => number != typed.number)
 }
+
+// The last line that's known to be in the notebook, or 0 if there is none.
+pub fn Storeroom.last_confirmed(self) -> Int {
+  claim 0 <= result <= @lines.size and not @waiting.any(number => number == result)
+  claim every later in result + 1..=@lines.size { @waiting.has(later) }
+
+  var last = @lines.size
+  while last > 0 and @waiting.has(last) { last -= 1 }
+  last
+}
+
+// Adds the notebook's next entry to a storeroom that came from a backup, or returns false if it
+// isn't one. The entry covers any movements that the backup has, so they mustn't be counted as
+// well.
+pub fn Storeroom.catch_up(edit self, entry: [Line]) -> Bool {
+  proved require every at, line in entry { line.number == @lines.size + 1 + at }
+  claim result == ((old @closing).read_entry(entry) is not none)
+  claim if result {
+    (old @closing).read_entry(entry) == @closing
+      and @stock == @closing.stock
+      and @lines == old @lines + entry
+  } else {
+    self == old self
+  }
+
+  @closing = @closing.read_entry(entry) else return false
+  @stock = @closing.stock
+  @movements.clear()
+  @lines.extend(entry)
+  true
+}

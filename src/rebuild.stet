@@ -1,0 +1,94 @@
+// A restore that's under way: a backup that's being brought up to date, a line at a time.
+import bytes { Bytes }
+import ./entries
+import ./lines { Line, LineNumber, Typed }
+import ./storeroom { Mismatch, Storeroom }
+
+pub type Rebuild {
+  pub readonly storeroom: Storeroom,
+  pub readonly unfinished: List<Line>,  // the start of an entry, which hasn't touched the stock yet
+}
+  claim every at, line in @unfinished {
+    line.number == @storeroom.lines.size + 1 + at and line.passes(@storeroom.closing.chain)
+  }
+
+pub Rebuild is Bytes
+
+pub type Progress =
+  | already_known
+  | entry_goes_on
+  | entry_applied
+  | entry_dropped  // Its lines pass their own checks, but don't agree with each other.
+
+pub type Fault = skips_ahead | differs_from(Line) | fails_check
+
+pub fn Rebuild.new(take backup: Storeroom) -> Rebuild {
+  Rebuild { storeroom: backup, unfinished: [] }
+}
+
+pub fn Rebuild.next_number(self) -> LineNumber { @storeroom.lines.size + @unfinished.size + 1 }
+
+// A backup may have lines that she hadn't confirmed yet. If they're in the notebook, they come
+// first.
+pub fn Rebuild.number_to_ask_for(self) -> LineNumber {
+  if @unfinished.is_empty() { @storeroom.last_confirmed() + 1 } else { @next_number() }
+}
+
+pub fn Rebuild.accept(edit self, typed: Typed) -> Progress {
+  // A line that comes after a missing one is flagged, and a line that's flagged changes nothing.
+  claim if typed.number > (old self).next_number() { fails }
+  claim if fails { self == old self }
+
+  // The next line is accepted if it passes its check, and is flagged if it doesn't.
+  claim if typed.number == (old self).next_number() {
+    succeeds == (typed.line() is some(line) and line.passes(old @storeroom.closing.chain))
+  }
+
+  // Only the next line can change the stock, so a repeated one can't. It has to complete an entry,
+  // and the stock is then just what that entry says.
+  claim if succeeds and result is :entry_applied {
+    typed.number == (old self).next_number()
+      and typed.line() is some(line)
+      and (old @storeroom.closing).read_entry(old @unfinished + [line]) is some(closing)
+      and @storeroom.stock == closing.stock
+  } else {
+    @storeroom.stock == old @storeroom.stock
+  }
+
+  if typed.number > @next_number() { fail Fault.skips_ahead }
+  if typed.number <= @storeroom.lines.size {
+    @storeroom.confirm(typed) catch Mismatch(mismatch) {
+      :differs_from(line) = mismatch else panic("the storeroom has that line")
+      fail Fault.differs_from(line)
+    }
+
+    return :already_known
+  }
+
+  line = typed.line() else fail Fault.fails_check
+  if not line.passes(@storeroom.closing.chain) { fail Fault.fails_check }
+  if line.number < @next_number() {
+    if @unfinished.has(line) { return :already_known }
+    @unfinished.clear()
+    return :entry_dropped
+  }
+
+  @unfinished.push(line)
+  if entries.line_count(@unfinished[0]) is some(count) and @unfinished.size < count {
+    return :entry_goes_on
+  }
+
+  entry = replace(edit @unfinished, [])
+  if @storeroom.catch_up(entry) { :entry_applied } else { :entry_dropped }
+}
+
+// Nothing after a missing last entry can show that it's missing, so she has to say where the
+// notebook ends. Returns none unless that's where the rebuilt storeroom ends too.
+pub fn Rebuild.finish(self, last_in_notebook: Int) -> Storeroom? {
+  claim (result is not none) == (last_in_notebook == @storeroom.last_confirmed())
+  claim if result is some(restored) {
+    restored == @storeroom and last_in_notebook <= restored.lines.size
+  }
+
+  if last_in_notebook == @storeroom.last_confirmed() { @storeroom } else { none }
+}
