@@ -1,24 +1,39 @@
 // The working file, and its backups. Each is written whole and ends with a checksum, and runs take
 // turns to change the working file.
-import bytes
+import bytes { Bytes }
 import codec
 import file_details
 import io
 import sha256
 import time { Date }
+import ./rebuild { Rebuild }
 import ./storeroom { Storeroom }
 
 const heading = "paperstock 1\n"
 const checksum_size = 32
 
-pub type Trouble = not_started | already_started | damaged | bad_backup | unsaved(io.Error)
+pub type Saved = recording(Storeroom) | restoring(Rebuild)
+Saved is Bytes { is_saved = true }
+
+pub type Trouble =
+  | not_started
+  | already_started
+  | restoring
+  | not_restoring
+  | damaged
+  | bad_backup
+  | unsaved(io.Error)
 
 pub Trouble is Shown {
   fn text(self) -> Text {
     match self {
-      :not_started => "There is no storeroom here. Use `start` for a new one."
-      :already_started => "There is already a storeroom here."
-      :damaged => "The working file is damaged."
+      :not_started =>
+        "There is no storeroom here. Use `restore` if it was lost, or `start` for a new one."
+      :already_started =>
+        "There is already a storeroom here. `restore --replace` would set it aside."
+      :restoring => "A restore is under way. Carry on with `replay` and `finish`."
+      :not_restoring => "No restore is under way."
+      :damaged => "The working file is damaged. Use `restore --replace` with a backup."
       :bad_backup => "That file is damaged, or isn't a backup."
       :unsaved(cause) => "This may not have been saved, so look at `status` first: {cause}"
     }
@@ -38,9 +53,9 @@ fn checked_contents(file: [u8]) -> [u8]? {
   checked.strip_prefix(heading)
 }
 
-fn encode(storeroom: Storeroom) -> List<u8> { with_checksum(bytes.encode(storeroom)) }
+fn encode(saved: Saved) -> List<u8> { with_checksum(bytes.encode(saved)) }
 
-fn decode(file: [u8]) -> Storeroom? { bytes.try_decode<Storeroom>(try checked_contents(file)) }
+fn decode(file: [u8]) -> Saved? { bytes.try_decode<Saved>(try checked_contents(file)) }
 
 fn working_file(folder: Path) -> Path { "{folder}/storeroom" }
 
@@ -49,7 +64,7 @@ fn lock(folder: Path) -> io.Lock {
   io.lock("{folder}/") catch io.Error { reason: :missing, .. } { fail Trouble.not_started }
 }
 
-pub fn load(folder: Path) -> Storeroom {
+pub fn load_saved(folder: Path) -> Saved {
   file = io.read(working_file(folder)) catch io.Error { reason: :missing, .. } {
     fail Trouble.not_started
   }
@@ -57,15 +72,25 @@ pub fn load(folder: Path) -> Storeroom {
   decode(file) else fail Trouble.damaged
 }
 
-fn save(folder: Path, storeroom: Storeroom) {
-  io.save(working_file(folder), encode(storeroom)) catch cause { fail Trouble.unsaved(cause) }
+pub fn load(folder: Path) -> Storeroom {
+  :recording(storeroom) = load_saved(folder) else fail Trouble.restoring
+  storeroom
+}
+
+pub fn load_rebuild(folder: Path) -> Rebuild {
+  :restoring(rebuild) = load_saved(folder) else fail Trouble.not_restoring
+  rebuild
+}
+
+fn save(folder: Path, saved: Saved) {
+  io.save(working_file(folder), encode(saved)) catch cause { fail Trouble.unsaved(cause) }
 }
 
 pub fn start(folder: Path) {
   io.make_folders(folder)
   _lock = lock(folder)
   if io.exists(working_file(folder)) { fail Trouble.already_started }
-  save(folder, Storeroom.new())
+  save(folder, :recording(Storeroom.new()))
 }
 
 // Returns the changed storeroom, once it's safe from a power cut. If `apply` fails, nothing is
@@ -74,7 +99,39 @@ pub fn change<E>(folder: Path, apply: fn(edit Storeroom) fails E) -> Storeroom {
   _lock = lock(folder)
   var storeroom = load(folder)
   apply(edit storeroom)
-  save(folder, storeroom)
+  save(folder, :recording(storeroom))
+  storeroom
+}
+
+// If this replaces a working file, sound or damaged, it returns the name of the copy that it kept.
+pub fn begin_rebuild(folder: Path, rebuild: Rebuild, may_replace: Bool) -> Text? {
+  io.make_folders(folder)
+  _lock = lock(folder)
+  var kept_as: Text? = none
+  if io.exists(working_file(folder)) {
+    if not may_replace { fail Trouble.already_started }
+    replaced = io.read(working_file(folder))
+    name = "set-aside-{fingerprint(replaced)}"
+    io.save("{folder}/{name}", replaced)
+    kept_as = name
+  }
+
+  save(folder, :restoring(rebuild))
+  kept_as
+}
+
+pub fn change_rebuild<E>(folder: Path, apply: fn(edit Rebuild) fails E) -> Rebuild {
+  _lock = lock(folder)
+  var rebuild = load_rebuild(folder)
+  apply(edit rebuild)
+  save(folder, :restoring(rebuild))
+  rebuild
+}
+
+pub fn finish_rebuild<E>(folder: Path, finish: fn(Rebuild) -> Storeroom fails E) -> Storeroom {
+  _lock = lock(folder)
+  storeroom = finish(load_rebuild(folder))
+  save(folder, :recording(storeroom))
   storeroom
 }
 
@@ -82,7 +139,7 @@ pub fn change<E>(folder: Path, apply: fn(edit Storeroom) fails E) -> Storeroom {
 // The destination isn't created, since a missing one usually means that a stick isn't plugged in.
 pub fn back_up(folder: Path, destination: Path, today: Date) -> Text {
   storeroom = load_lasting(folder)
-  file = encode(storeroom)
+  file = encode(:recording(storeroom))
   name = "paperstock-{today}-line-{storeroom.lines.size}-{fingerprint(file)}.backup"
   io.save("{destination}/{name}", file)
   name
@@ -99,7 +156,8 @@ fn load_lasting(folder: Path) -> Storeroom {
 fn fingerprint(file: [u8]) -> Text { codec.hex(sha256.sha256(file)[..6]) }
 
 pub fn read_backup(backup: Path) -> Storeroom {
-  decode(io.read(backup)) else fail Trouble.bad_backup
+  some(:recording(storeroom)) = decode(io.read(backup)) else fail Trouble.bad_backup
+  storeroom
 }
 
 pub fn is_same_disk(folder: Path, other: Path) -> Bool {

@@ -7,6 +7,7 @@ import ./backups
 import ./copying
 import ./disk
 import ./recording
+import ./restoring
 import ./stock { Amount, Quantity }
 
 // Records a storeroom's stock, and backs it up as short lines to copy into a notebook.
@@ -27,7 +28,15 @@ type Command =
   | confirm                                 // type the lines back from the notebook
   | backup(dir: cli.File)                   // save a backup in a folder, such as a USB stick
   | check(backup: cli.File)                 // say whether a backup is sound
+  | restore(backup: cli.File?, Restore)     // begin a restore, from a backup or from line 1
+  | replay                                  // type the notebook's lines into the restore
+  | finish(last_line: LastLine)             // end the restore at the notebook's last line
 
+data Restore {
+  replace: Bool,  // set aside the working file that's there
+}
+
+type LastLine = Int where it >= 0
 type Words = List<Text> where it.size > 0
 
 Options is cli.Cli { folder as "--folder DIR", command as "COMMAND" }
@@ -58,6 +67,9 @@ fn run(options: Options) {
     :confirm => copying.confirm(folder)
     :backup(dir) => backups.make(folder, dir.path())
     :check(backup) => backups.check(backup.path())
+    :restore(backup, how) => restoring.begin(folder, backup?.path(), how.replace)
+    :replay => restoring.replay(folder)
+    :finish(last_line) => restoring.finish(folder, last_line)
   }
 }
 

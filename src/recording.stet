@@ -2,7 +2,9 @@
 import error
 import unicode
 import ./disk
+import ./restoring
 import ./stock { Action, Movement }
+import ./storeroom { Storeroom }
 
 pub fn start(folder: Path) {
   disk.start(folder)
@@ -26,7 +28,13 @@ pub fn show_stock(folder: Path) {
 }
 
 pub fn show_status(folder: Path) {
-  storeroom = disk.load(folder)
+  match disk.load_saved(folder) {
+    :recording(storeroom) => show_what_is_not_on_paper(storeroom)
+    :restoring(rebuild) => Console.print("A restore is under way.\n{restoring.next_steps(rebuild)}")
+  }
+}
+
+fn show_what_is_not_on_paper(storeroom: Storeroom) {
   Console.print("Lines to copy and confirm: {storeroom.waiting.size}")
   Console.print("Movements since the last closing: {storeroom.movements.size}")
   for movement in storeroom.movements { Console.print("  {as_command(movement)}") }

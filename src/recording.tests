@@ -18,7 +18,8 @@ test "a command that's refused changes nothing" with scenarios {
     expect run_command("out 21 rice")
       == refusal(`The stock of "rice" is only 20. If that is wrong, use ` + "`count`.")
     expect run_command("new RICE") == refusal(`"rice" is already an item.`)
-    expect run_command("start") == refusal("There is already a storeroom here.")
+    expect run_command("start")
+      == refusal("There is already a storeroom here. `restore --replace` would set it aside.")
     expect run_command("in 1 rise").exit_code == 1
     for bad in ["in 0 rice", "out -1 rice", "count -1 rice", "in 1.5 rice", "in 1"] {
       expect run_command(bad).exit_code == 2

@@ -28,7 +28,7 @@ pub type Storeroom {
     every number in old @waiting { @waiting.has(number) }
   }
 
-pub Storeroom is Bytes { is_saved = true }
+pub Storeroom is Bytes
 
 pub fn Storeroom.new() -> Storeroom {
   closing = Closing.of_blank_notebook()

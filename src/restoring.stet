@@ -1,0 +1,105 @@
+// The commands that bring the stock back from a backup and the notebook.
+import error
+import io
+import ./backups
+import ./disk
+import ./keyboard
+import ./lines { Typed }
+import ./rebuild { Fault, Progress, Rebuild }
+import ./slips
+import ./storeroom { Storeroom }
+
+pub fn begin(folder: Path, backup: Path?, may_replace: Bool) {
+  rebuild = Rebuild(if backup is some(file) { disk.read_backup(file) } else { Storeroom.new() })
+  if disk.begin_rebuild(folder, rebuild, may_replace) is some(name) {
+    Console.print("The old working file is kept in its folder, as {name}.")
+  }
+
+  if backup is not none {
+    Console.print("The backup has {backups.describe(rebuild.storeroom)}.")
+  }
+
+  Console.print(next_steps(rebuild))
+}
+
+pub fn next_steps(rebuild: Rebuild) -> Text {
+  "Use `replay` to type in the notebook from line {rebuild.number_to_ask_for()}.\n"
+    + "When it has no more lines, use `finish` with the number of its last one."
+}
+
+// Each line is saved before it's answered, so this can be stopped at any moment and run again.
+pub fn replay(folder: Path) {
+  var rebuild = disk.load_rebuild(folder), input = io.stdin()
+  if keyboard.is_person() {
+    keyboard.say(
+      "Type each line with its number, and ? where you can't read it. An empty line stops."
+    )
+  }
+
+  while keyboard.next_line(edit input, rebuild.number_to_ask_for()) is some(typed) {
+    var progress = Progress.already_known
+    rebuild = disk.change_rebuild(
+      folder,
+      (edit saved) => progress = saved.accept(typed),
+    ) catch Fault(fault) {
+      keyboard.flag(explain(fault, typed, disk.load_rebuild(folder)))
+      continue
+    }
+
+    announce(progress, typed, rebuild)
+  }
+
+  keyboard.say(next_steps(rebuild))
+}
+
+fn announce(progress: Progress, typed: Typed, rebuild: Rebuild) {
+  match progress {
+    :already_known => keyboard.say("Line {typed.number} is already here, and isn't counted again.")
+    :entry_goes_on => keyboard.say("Line {typed.number} is right. Its entry goes on.")
+    :entry_applied => keyboard.say(
+      "Line {typed.number} is right. The stock is back to the closing on {rebuild.storeroom.closing.date}."
+    )
+    :entry_dropped => keyboard.flag(
+      "Line {typed.number} doesn't agree with the rest of its entry, so none of that is counted. "
+        + "Type it again from line {rebuild.next_number()}."
+    )
+  }
+}
+
+fn explain(fault: Fault, typed: Typed, rebuild: Rebuild) -> Text {
+  match fault {
+    :skips_ahead => "Line {rebuild.next_number()} is missing: that was line {typed.number}."
+    :differs_from(line) =>
+      "There is already a different line {line.number}. If it's no slip, the backup or the line is "
+        + "from another notebook.\n{slips.point_out(line, typed)}"
+    :fails_check => "Line {typed.number} fails its check."
+  }
+}
+
+pub fn finish(folder: Path, last: Int) {
+  restored = disk.finish_rebuild(folder, rebuild => {
+    rebuild.finish(last) else fail error.other(why_not_finished(rebuild, last))
+  })
+
+  Console.print("Restored. The storeroom has {backups.describe(restored)}.")
+  if restored.movements.is_empty() {
+    Console.print("Record again whatever moved after that.")
+  } else {
+    Console.print(
+      "It also has the backup's later movements: see `status`, and record any others again."
+    )
+  }
+
+  // Their numbers will be given to new lines.
+  Console.print("If the notebook has any lines after {restored.lines.size}, cross them out.")
+}
+
+fn why_not_finished(rebuild: Rebuild, last: Int) -> LogLine {
+  reached = rebuild.storeroom.last_confirmed()
+  if last < reached {
+    return "The notebook should go on to line {reached}, at least."
+  }
+
+  missing = rebuild.number_to_ask_for()
+  "Line {missing} is missing. Use `replay`, or give up all after {reached} by `finish {reached}`."
+}

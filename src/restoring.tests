@@ -1,0 +1,166 @@
+import server/scenarios {
+  check_all_or_nothing, check_concurrent, read_file_bytes, remove_file, run_command, start_command,
+  write_file,
+}
+import ./shop {
+  back_up, close_day, in_stocked_shop, miscopied, refusal, run, run_all, type_line, working_file,
+}
+
+const monday_stock = "palm oil   8\nrice      20\n"
+const wednesday_stock = "palm oil   7\nrice      12\nẹ̀wà       30\n"
+
+fn copy_day(edit notebook: List<Text>) {
+  entry = close_day()
+  _ = run("confirm", entry.join("\n"))
+  notebook.extend(entry)
+}
+
+// Monday is lines 1 and 2, Tuesday is 3 and 4, and Wednesday is 5. The backup is from Tuesday noon,
+// and the working file has since been lost.
+fn after_the_loss(scene: fn(Str, [Text])) {
+  in_stocked_shop(() => {
+    var notebook = List<Text>()
+    copy_day(edit notebook)
+    run_all(["out 3 rice"])
+    backup = back_up()
+    run_all(["out 5 rice", "new ẹ̀wà", "in 30 ẹ̀wà"])
+    copy_day(edit notebook)
+    run_all(["count 7 palm oil"])
+    copy_day(edit notebook)
+
+    expect notebook.size == 5 and run("stock") == wednesday_stock
+    remove_file(working_file)
+    scene(backup, notebook)
+  })
+}
+
+test "a backup and the notebook restore the stock, and the notebook carries on" with scenarios {
+  after_the_loss((backup, notebook) => {
+    expect run("restore {backup}").contains("from line 3.")
+    _ = run("replay", notebook[each(0, 2)..].join("\n"))
+    run_all(["finish 5"])
+    expect run("stock") == wednesday_stock
+
+    run_all(["out 1 rice"])
+    expect close_day() is [thursday] and thursday.starts_with("6: ")
+  })
+}
+
+test "the whole notebook needs no backup" with scenarios {
+  after_the_loss((_, notebook) => {
+    run_all(["restore"])
+    _ = run("replay", notebook.join("\n"))
+    run_all(["finish 5"])
+    expect run("stock") == wednesday_stock
+  })
+}
+
+test "a mistake is flagged, and the backup's stock is untouched" with scenarios {
+  after_the_loss((backup, notebook) => {
+    run_all(["restore {backup}"])
+    (input, complaint) = each(
+      (notebook[3], "Line 3 is missing: that was line 4."),
+      ("{notebook[2]}\n{notebook[4]}", "Line 4 is missing: that was line 5."),
+      ("{notebook[2]}\n{miscopied(notebook[3], 9)}", "Line 4 fails its check."),
+      (miscopied(notebook[1], 9), "There is already a different line 2."),
+    )
+    outcome = run_command("replay", input: input)
+    expect outcome.exit_code == 1 and outcome.stdout.contains(complaint)
+
+    expect run("finish 2").contains("the backup's later movements")
+    expect run("stock") == "palm oil   8\nrice      17\n"
+  })
+}
+
+test "a repeated line is flagged, and counts once" with scenarios {
+  after_the_loss((backup, notebook) => {
+    run_all(["restore {backup}"])
+    said = run("replay", [2, 2, 3, 3, 4, 4].map(at => notebook[at]).join("\n"))
+    expect said.count("is already here, and isn't counted again.") == 3
+    run_all(["finish 5"])
+    expect run("stock") == wednesday_stock
+  })
+}
+
+test "missing last lines are flagged, and trading waits for the restore" with scenarios {
+  after_the_loss((backup, notebook) => {
+    run_all(["restore {backup}"])
+    _ = run("replay", notebook[2..4].join("\n"))
+    expect run_command("finish 5").stderr.contains("Line 5 is missing")
+    expect run_command("finish 3") == refusal("The notebook should go on to line 4, at least.")
+    for command in ["stock", "in 1 rice", "close", "confirm", "backup stick"] {
+      expect run_command(command).stderr.contains("A restore is under way.")
+    }
+  })
+}
+
+test "lines that a backup hadn't seen confirmed are asked for, or stay to be copied"
+    with scenarios {
+  in_stocked_shop(() => {
+    monday = close_day()
+    expect run("restore {back_up()} --replace").contains("from line 1.")
+    expect run_command("finish 2").exit_code == 1
+
+    copied = each(0..=2)
+    _ = run("replay", monday[..copied].join("\n"))
+    run_all(["finish {copied}"])
+    expect run("stock") == monday_stock and close_day() == monday[copied..]
+  })
+}
+
+test "a restore carries on from its last line after a power cut" with scenarios {
+  after_the_loss((backup, notebook) => {
+    run_all(["restore {backup}"])
+    type_line(start_command("replay", has_terminal: true), notebook[2], "Line 3 is right.")
+    scenarios.power_loss()
+
+    expect run("status").contains("from line 4.")
+    _ = run("replay", notebook[3..].join("\n"))
+    run_all(["finish 5"])
+    expect run("stock") == wednesday_stock
+  })
+}
+
+test "a working file is only replaced on request, and is kept" with scenarios {
+  in_stocked_shop(() => {
+    backup = back_up()
+    if each(true, false) { write_file(working_file, "damaged") }
+    before = read_file_bytes(working_file)
+    write_file("torn", "paperstock 1\n")
+    expect run_command("restore {backup}").exit_code == 1
+    expect run_command("restore torn --replace").exit_code == 3
+    expect read_file_bytes(working_file) == before
+
+    said = run("restore {backup} --replace").lines()[0]
+    kept = (said.cut_last(' ').1 else "").trim_suffix(".")
+    expect read_file_bytes("data/paperstock/{kept}") == before
+  })
+}
+
+test "whatever fails, each step of a restore is whole or not begun" with scenarios {
+  after_the_loss((backup, notebook) => {
+    steps: [(Text, Text)] = [
+      ("restore {backup}", ""),
+      ("replay", notebook[2]),
+      ("replay", notebook[3]),
+      ("finish 4", ""),
+    ]
+    at = each(0..steps.size)
+    for (command, input) in steps[..at] { _ = run(command, input) }
+    check_all_or_nothing(steps[at].0, input: steps[at].1, reads: ["status", "stock"])
+  })
+}
+
+test "the same line typed in two windows at once counts once" with scenarios {
+  after_the_loss((backup, notebook) => {
+    run_all(["restore {backup}"])
+    _ = run("replay", notebook[2..4].join("\n"))
+    check_concurrent(
+      "replay",
+      "replay",
+      reads: ["status"],
+      first_input: notebook[4],
+      second_input: notebook[4],
+    )
+  })
+}
