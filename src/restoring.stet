@@ -67,12 +67,21 @@ fn announce(progress: Progress, typed: Typed, rebuild: Rebuild) {
 }
 
 fn explain(fault: Fault, typed: Typed, rebuild: Rebuild) -> Text {
+  guess = slips.guess(typed, rebuild.next_number(), rebuild.storeroom.closing.chain)
+  if guess is some(likely) {
+    return "Line {typed.number} fails its check. Most likely {likely.slip.description}.\n"
+      + "Look at the notebook, and if this could be what it says, type it in:\n"
+      + slips.point_out(likely.line, typed)
+  }
+
   match fault {
     :skips_ahead => "Line {rebuild.next_number()} is missing: that was line {typed.number}."
     :differs_from(line) =>
       "There is already a different line {line.number}. If it's no slip, the backup or the line is "
         + "from another notebook.\n{slips.point_out(line, typed)}"
-    :fails_check => "Line {typed.number} fails its check."
+    :fails_check =>
+      "Line {typed.number} fails its check, and no single slip explains it. Compare every "
+        + "character, and make sure that it's the right line of the right notebook."
   }
 }
 

@@ -164,3 +164,18 @@ test "the same line typed in two windows at once counts once" with scenarios {
     )
   })
 }
+
+test "a likely slip is pointed out, but only counts once she has typed the right line"
+    with scenarios {
+  after_the_loss((backup, notebook) => {
+    run_all(["restore {backup}"])
+    typing = start_command("replay", has_terminal: true)
+    type_line(typing, miscopied(notebook[2], 9), "Most likely one character is wrong.")
+    expect typing.terminal_output().replace("\r", "").contains("  {notebook[2]}\n           ^\n")
+    expect run("status").contains("from line 3.")
+
+    type_line(typing, notebook[2], "Line 3 is right.")
+    typing.type_text("\n")
+    expect typing.wait_for_exit(1s) == 0
+  })
+}
