@@ -41,9 +41,8 @@ pub fn confirm(folder: Path) {
     keyboard.say("Line {typed.number} is right.")
   }
 
-  if not waiting.is_empty() {
-    numbers = waiting.map(number => "{number}").join(", ")
-    fail error.other("These lines aren't confirmed, and stay in the next entry: {numbers}.")
+  if waiting.first() is some(first) {
+    fail error.other("Line {first} isn't confirmed, so it stays in the next entry. See `close`.")
   }
 
   keyboard.say("Every line is confirmed.")

@@ -1,4 +1,5 @@
 import server/scenarios { check_all_or_nothing, check_concurrent, run_command, start_command }
+import ./main
 import ./shop { close_day, in_stocked_shop, miscopied, on_new_computer, run, run_all, type_line }
 
 test "there's nothing to copy until something has moved" with scenarios {
@@ -45,7 +46,7 @@ test "a line that's skipped stays in the next entry, even if the other is typed 
   in_stocked_shop(() => {
     monday = close_day()
     outcome = run_command("confirm", input: "{monday[1]}\n{monday[1]}")
-    expect outcome.exit_code == 1 and outcome.stderr.ends_with("stay in the next entry: 1.\n")
+    expect outcome.exit_code == 1 and outcome.stderr.contains("Line 1 isn't confirmed, so it stays")
     expect close_day() == [monday[0]]
   })
 }
@@ -85,5 +86,12 @@ test "whatever fails, a line is confirmed or still waits" with scenarios {
     monday = close_day()
     _ = run_command("confirm", input: monday[0])
     check_all_or_nothing("confirm", input: monday[1], reads: ["stock", "status"])
+  })
+}
+
+test "an unknown time zone is a bad setting" with scenarios {
+  scenarios.run(main.main, autostart: false, settings: ["HOME=home", "TZ=Nowhere"], () => {
+    run_all(["start", "new rice"])
+    expect run_command("close").exit_code == 2
   })
 }

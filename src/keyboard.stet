@@ -11,7 +11,12 @@ pub fn is_person() -> Bool { Terminal.is_terminal(:input) }
 pub fn next_line(edit input: io.Reader, expected: LineNumber?) -> Typed? {
   loop {
     if is_person() { io.write_stdout("(line {try expected}) ") }
-    text = (try input.read_line()).utf8_lossy()
+    entered = input.read_line() else {
+      if is_person() { say("") }  // Ctrl-D leaves the cursor after the prompt.
+      return none
+    }
+
+    text = entered.utf8_lossy()
     if text.is_blank() {
       if is_person() { return none }
     } else if lines.parse(text) is some(typed) {

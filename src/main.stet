@@ -3,6 +3,7 @@ import cli
 import io
 import settings
 import system
+import zone
 import ./backups
 import ./copying
 import ./disk
@@ -78,7 +79,7 @@ fn main() -> u8 {
   run(options) catch e {
     exit_code = match e {
       io.Error(_) | disk.Trouble(:damaged | :bad_backup | :unsaved(_)) => disk_trouble
-      settings.Invalid(_) => bad_setting
+      settings.Invalid(_) | zone.UnknownZone(_) => bad_setting
       else => refused
     }
 

@@ -99,6 +99,10 @@ pub fn finish(folder: Path, last: Int) {
     )
   }
 
+  if not restored.waiting.is_empty() {
+    Console.print("The backup has lines that were never confirmed. `close` shows them.")
+  }
+
   // Their numbers will be given to new lines.
   Console.print("If the notebook has any lines after {restored.lines.size}, cross them out.")
 }

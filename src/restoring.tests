@@ -103,7 +103,7 @@ test "lines that a backup hadn't seen confirmed are asked for, or stay to be cop
 
     copied = each(0..=2)
     _ = run("replay", monday[..copied].join("\n"))
-    run_all(["finish {copied}"])
+    expect run("finish {copied}").contains("never confirmed") == (copied < 2)
     expect run("stock") == monday_stock and close_day() == monday[copied..]
   })
 }
