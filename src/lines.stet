@@ -32,9 +32,22 @@ const reciprocals: [Symbol; 24] = [
 // that both pass in the same place differ in at least five symbols.
 fn weight(row: Int, position: Int) -> Symbol { reciprocals[max_content_size + row - position] }
 
+spec fn exact_sum(row: Int, content: [Symbol], count: Int) -> Int {
+  if not (0 <= row < check_size and 0 < count <= min(content.size, max_content_size)) { return 0 }
+  exact_sum(row, content, count - 1) + weight(row, count - 1) * content[count - 1]
+}
+
 fn weighted_sum(row: Int, content: [Symbol]) -> Int {
+  require 0 <= row < check_size and content.size <= max_content_size
+  claim result == exact_sum(row, content, content.size) and result >= 0
+
   var sum = 0
-  for position, symbol in content { sum += weight(row, position) * symbol }
+  for position, symbol in content {
+    invariant sum == exact_sum(row, content, position) and sum >= 0
+
+    sum += weight(row, position) * symbol
+  }
+
   sum
 }
 
@@ -65,6 +78,36 @@ pub fn Line.passes(self, chain: Chain) -> Bool {
   salted = salt(chain, @number, size)
   every row in 0..check_size {
     @symbols[size + row] == check_symbol(row, salted, @symbols[..size])
+  }
+}
+
+proof fn sum_after_slip(right: [Symbol], wrong: [Symbol], at: Int, count: Int) {
+  require 0 <= count <= right.size <= max_content_size and wrong.size == right.size and at >= 0
+  require every other in 0..right.size { other == at or wrong[other] == right[other] }
+  claim exact_sum(0, wrong, count) - exact_sum(0, right, count)
+    == if at < count { weight(0, at) * (wrong[at] - right[at]) } else { 0 }
+
+  if count > 0 { sum_after_slip(right, wrong, at, count - 1) }
+}
+
+// A line with one wrong character always fails its check.
+pub proof fn wrong_character_is_caught(chain: Chain, right: Line, wrong: Line, at: Int) {
+  require right.passes(chain) and wrong.number == right.number
+  require wrong.symbols.size == right.symbols.size and 0 <= at < right.symbols.size
+  require every other in 0..right.symbols.size {
+    (wrong.symbols[other] == right.symbols[other]) == (other != at)
+  }
+
+  claim not wrong.passes(chain)
+
+  size = right.symbols.size - check_size
+  if at < size {
+    sum_after_slip(right.symbols[..size], wrong.symbols[..size], at, size)
+    prove (weight(0, at) * (wrong.symbols[at] - right.symbols[at])).floor_mod(base) != 0 by {
+      cases at
+    }
+  } else {
+    prove wrong.symbols[..size] == right.symbols[..size]
   }
 }
 

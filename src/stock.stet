@@ -47,6 +47,15 @@ pub fn Stock.apply(edit self, movement: Movement) {
   // A movement that's refused changes nothing.
   claim if fails { self == old self }
 
+  // It's only refused for a name that's taken or unknown, or a quantity that's out of range.
+  spec is_listed = (old @items).any(item => item.name == movement.name)
+  claim if fails and is_listed == (movement.action is not :listed) {
+    any item in old @items {
+      item.name == movement.name
+        and not 0 <= quantity_after(item.quantity, movement.action) <= Int.max_value()
+    }
+  }
+
   // One that's accepted changes the item that it names by just what it says, and no other item.
   claim if succeeds and movement.action is :listed {
     @items == old @items + [Item { name: movement.name, quantity: 0 }]

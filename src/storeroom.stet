@@ -47,6 +47,11 @@ pub fn Storeroom.record(edit self, movement: Movement) {
 pub fn Storeroom.close(edit self, today: Date) {
   claim @stock == old @stock and @closing.stock == @stock and @movements.is_empty()
   claim every number in (old @lines).size + 1..=@lines.size { @waiting.has(number) }
+  claim if (old @movements).is_empty() {
+    self == old self
+  } else {
+    (old @closing).read_entry(@lines[(old @lines).size..]) == @closing
+  }
 
   if @movements.is_empty() { return }
   entry = @closing.write_entry(@lines.size + 1, @stock, today)
