@@ -51,3 +51,16 @@ test "the seal catches a wrong line that passes its own check" {
   entry[at] = Line.with_check(blank.chain, entry[at].number, content)
   expect blank.read_entry(entry) is none
 }
+
+// If this fails, the notebooks that traders have already filled can't be read any more.
+test "the lines on paper never change" {
+  opening = stock_of([("rice 50kg", 20), ("palm oil", 8)])
+  after_sale = stock_of([("rice 50kg", 17), ("palm oil", 8)])
+  notebook =
+    blank.write_entry(1, opening, day) + closing_with(opening).write_entry(3, after_sale, day)
+  expect notebook.map(line => "{line}") == [
+    "1: J0HJ NK62 J824 WX5X 0A6Y NWRA",
+    "2: G0CD WF8C Y0H4 0896 G13V AKCN",
+    "3: 4001 3V73 VDN7 WGV3",
+  ]
+}

@@ -1,4 +1,4 @@
-// Spells an entry in as few symbols as is practical. README.md describes the format, which can't
+// Spells an entry in as few symbols as is practical. FORMAT.md describes the format, which can't
 // change.
 import ./changes { Changes }
 import ./stock { Name }

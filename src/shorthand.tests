@@ -10,7 +10,7 @@ test "small numbers are short" {
   expect [0, 15, 16, 223, 224, 2927, 2928].map(value => number(value).size) == [1, 1, 2, 2, 3, 3, 4]
 }
 
-test "an entry is spelled as README.md says" {
+test "an entry is spelled as FORMAT.md says" {
   entry = Entry {
     days_since_last: 1,
     changes: Changes { new_names: ["a 5"], amounts: [-3, 0, 20] },
