@@ -19,3 +19,25 @@
 5. A missing line, a repeated line or a failed check is flagged before it can change my stock.
 6. If a restore is interrupted, I carry on from the last line that it accepted.
 7. A damaged file is never taken for my stock, and starting or restoring never destroys my records.
+
+## Other rules
+- Capitals and extra spaces in an item's name don't count, and names are shown in small letters.
+- An item has to be listed before it moves, so a misspelled name is refused. Items are never renamed
+  or removed.
+- A day whose movements cancel out still gets a line. A day with no movements gets none.
+- Lines can be confirmed in any order.
+- Lines can be piped to `confirm` and `replay`, which then stop at the first mistake. An exact repeat
+  is reported, but doesn't stop them.
+- A guess at a slip is never applied: she has to type the line again. There's no guess at a line with
+  more than two unreadable characters.
+- If an entry's lines pass their own checks but disagree with each other, she types that entry again.
+- Nothing can be recorded, closed or backed up until a restore is finished.
+- If a line is lost for good and no backup has it, she can finish at the end of the entry before it.
+  The later lines have to be crossed out, since their numbers are used again, and backups that have
+  them no longer belong with the notebook.
+- A backup has the movements since its last closing. A restore keeps them only if no entry follows.
+- A backup never replaces a different one, and its folder has to exist already. There's a warning if
+  it's on the same disk as the working file.
+- A sound working file that `--replace` set aside can be given to `restore` as a backup, unless it was
+  in the middle of a restore itself.
+- The lines catch mistakes, and are neither secret nor proof against forgery.
