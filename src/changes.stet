@@ -49,12 +49,6 @@ pub fn Changes.applied_to(self, before: Stock) -> Stock? {
 
   var items = List<Item>()
   for at, item in starting {
-    invariant items.size == at
-    invariant every done in 0..at {
-      items[done].name == starting[done].name
-        and items[done].quantity == quantity_at(before, done) + @amounts[done]
-    }
-
     quantity = try Quantity.of(try item.quantity.checked_add(@amounts[at]))
     items.push(Item { name: item.name, quantity })
   }

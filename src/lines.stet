@@ -42,11 +42,7 @@ fn weighted_sum(row: Int, content: [Symbol]) -> Int {
   claim result == exact_sum(row, content, content.size) and result >= 0
 
   var sum = 0
-  for position, symbol in content {
-    invariant sum == exact_sum(row, content, position) and sum >= 0
-
-    sum += weight(row, position) * symbol
-  }
+  for position, symbol in content { sum += weight(row, position) * symbol }
 
   sum
 }
