@@ -43,6 +43,20 @@ spec fn quantity_after(before: Int, action: Action) -> Int {
   }
 }
 
+// A movement changes the item that it names by just what it says, and no other item.
+pub spec fn is_result_of(movement: Movement, before: Stock, after: Stock) -> Bool {
+  if movement.action is :listed {
+    return after.items == before.items + [Item { name: movement.name, quantity: 0 }]
+  }
+
+  after.items.size == before.items.size and any moved, item in before.items {
+    item.name == movement.name
+      and after.items[moved].name == movement.name
+      and after.items[moved].quantity == quantity_after(item.quantity, movement.action)
+      and every at, other in before.items { at == moved or after.items[at] == other }
+  }
+}
+
 pub fn Stock.apply(edit self, movement: Movement) {
   // A movement that's refused changes nothing.
   claim if fails { self == old self }
@@ -56,19 +70,7 @@ pub fn Stock.apply(edit self, movement: Movement) {
     }
   }
 
-  // One that's accepted changes the item that it names by just what it says, and no other item.
-  claim if succeeds and movement.action is :listed {
-    @items == old @items + [Item { name: movement.name, quantity: 0 }]
-  }
-
-  claim if succeeds and movement.action is not :listed {
-    @items.size == (old @items).size and any moved in 0..@items.size {
-      @items[moved].name == movement.name
-        and (old @items)[moved].name == movement.name
-        and @items[moved].quantity == quantity_after((old @items)[moved].quantity, movement.action)
-        and every at in 0..@items.size { at == moved or @items[at] == (old @items)[at] }
-    }
-  }
+  claim if succeeds { is_result_of(movement, old self, self) }
 
   name = movement.name
   position = @items.find_where(item => item.name == name) else {

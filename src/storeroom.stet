@@ -37,6 +37,9 @@ pub fn Storeroom.new() -> Storeroom {
 
 pub fn Storeroom.record(edit self, movement: Movement) {
   claim if fails { self == old self }
+  claim if succeeds {
+    stock.is_result_of(movement, old @stock, @stock) and @closing == old @closing
+  }
 
   @stock.apply(movement)
   @movements.push(movement)
@@ -63,6 +66,12 @@ pub fn Storeroom.close(edit self, today: Date) {
   @closing = next
   @movements.clear()
   @waiting.extend(entry.map(line => line.number))
+
+  // Saying where each new number is keeps the proof short.
+  prove every number in @lines.size + 1..=@lines.size + entry.size {
+    @waiting[(old @waiting).size + number - @lines.size - 1] == number
+  }
+
   @lines.extend(entry)
 }
 
