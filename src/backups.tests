@@ -22,6 +22,14 @@ test "a backup warns of the same disk, and needs its folder to be there" with sc
   })
 }
 
+test "a backup on another disk gets no warning" with scenarios {
+  in_stocked_shop(() => {
+    write_file("stick/label", "")
+    scenarios.main_host().edit_disk(disk => disk.mount("stick"))
+    expect run("backup stick").lines() is [saved] and saved.starts_with("Saved ")
+  })
+}
+
 test "a damaged backup is refused" with scenarios {
   in_stocked_shop(() => {
     file = read_file_bytes(back_up()) else panic("it was saved")
@@ -41,5 +49,21 @@ test "whatever fails, a backup is whole or isn't there" with scenarios {
   in_stocked_shop(() => {
     write_file("stick/label", "")
     check_all_or_nothing("backup stick")
+  })
+}
+
+test "a backup has no line that a power cut could take back" with scenarios {
+  in_stocked_shop(() => {
+    _ = simulate(() => run_command("close"))
+    backup = back_up()
+    scenarios.power_loss()
+
+    // If the closing was lost, this sale goes into new lines with the same numbers.
+    run_all(["out 3 rice"])
+    notebook = close_day()
+    run_all(["restore {backup} --replace"])
+    _ = run("replay", notebook.join("\n"))
+    run_all(["finish {notebook.size}"])
+    expect run("stock") == "palm oil   8\nrice      17\n"
   })
 }

@@ -1,3 +1,4 @@
+import extra/tui
 import server/scenarios { check_all_or_nothing, check_concurrent, run_command, start_command }
 import ./main
 import ./shop { close_day, in_stocked_shop, miscopied, on_new_computer, run, run_all, type_line }
@@ -78,6 +79,20 @@ test "at a terminal she can try again, and sales go on while she types" with sce
     expect typing.wait_for_exit(1s) == 0
     expect run("status").starts_with("Lines to copy and confirm: 0\n")
     expect run("stock") == "palm oil   8\nrice      17\n"
+  })
+}
+
+test "the lines are off the screen before she's asked to type them" with scenarios {
+  in_stocked_shop(() => {
+    monday = close_day()
+    var screen = tui.Pane.new(80, 24, 0)
+    _ = screen.push(monday.join("\r\n").bytes)
+    expect monday.all(line => screen.frame(0).text().contains(line))
+
+    typing = start_command("confirm", has_terminal: true)
+    expect scenarios.becomes_true(5s, () => typing.terminal_output().contains("(line 1) "))
+    _ = screen.push(typing.terminal_output().bytes)
+    expect not monday.any(line => screen.frame(0).text().contains(line))
   })
 }
 

@@ -121,6 +121,13 @@ test "a restore carries on from its last line after a power cut" with scenarios 
   })
 }
 
+// Replaces the working file, and returns the path of the copy that was kept.
+fn set_aside(backup: Str = "") -> Text {
+  said = run("restore {backup} --replace").lines()[0]
+  name = said.cut_last(' ').1 else panic("it says what it kept")
+  "data/paperstock/{name.trim_suffix(".")}"
+}
+
 test "a working file is only replaced on request, and is kept" with scenarios {
   in_stocked_shop(() => {
     backup = back_up()
@@ -131,9 +138,36 @@ test "a working file is only replaced on request, and is kept" with scenarios {
     expect run_command("restore torn --replace").exit_code == 3
     expect read_file_bytes(working_file) == before
 
-    said = run("restore {backup} --replace").lines()[0]
-    kept = (said.cut_last(' ').1 else "").trim_suffix(".")
-    expect read_file_bytes("data/paperstock/{kept}") == before
+    expect read_file_bytes(set_aside(backup)) == before
+  })
+}
+
+test "every file that was set aside is still there after later restores" with scenarios {
+  in_stocked_shop(() => {
+    sound = set_aside()
+    half_restored = set_aside()
+    damaged = ["damaged 1", "damaged 2"].map(contents => {
+      write_file(working_file, contents)
+      set_aside()
+    })
+
+    expect damaged.map(path => scenarios.read_file(path) else "") == ["damaged 1", "damaged 2"]
+    expect run_command("restore {half_restored} --replace").exit_code == 3
+    run_all(["restore {sound} --replace", "finish 0"])
+    expect run("stock") == monday_stock
+  })
+}
+
+test "whatever fails, a replaced file is in its place or set aside" with scenarios {
+  in_stocked_shop(() => {
+    write_file(working_file, "damaged")
+    kept = set_aside()
+    remove_file(kept)
+    write_file(working_file, "damaged")
+
+    _ = simulate(() => run_command("restore --replace"))
+    scenarios.power_loss()
+    expect [Text(working_file), kept].any(path => scenarios.read_file(path) == "damaged")
   })
 }
 
