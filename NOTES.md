@@ -31,6 +31,7 @@
 - A guess at a slip is never applied: she has to type the line again. There's no guess at a line with
   more than two unreadable characters.
 - If an entry's lines pass their own checks but disagree with each other, she types that entry again.
+- After a run that was interrupted, a movement that `status` shows is safe from a power cut.
 - Nothing can be recorded, closed or backed up until a restore is finished.
 - If a line is lost for good and no backup has it, she can finish at the end of the entry before it.
   The later lines have to be crossed out, since their numbers are used again, and backups that have

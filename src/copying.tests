@@ -27,6 +27,19 @@ test "whatever fails, a day is closed whole or not at all" with scenarios {
   in_stocked_shop(() => check_all_or_nothing("close", reads: ["stock", "status"]))
 }
 
+test "whatever fails at closing, a line that she's shown never changes" with scenarios {
+  in_stocked_shop(() => {
+    // `confirm` shows the right line in answer to a wrong one.
+    shown = simulate(() => run_command("close")).stdout
+      + run_command(each("close", "confirm"), input: "2: 0000 0000").stdout
+    scenarios.power_loss()
+
+    run_all(["out 3 rice"])
+    to_copy = close_day()
+    expect shop.notebook_lines(shown).all(line => to_copy.has(line))
+  })
+}
+
 test "a sale at closing time is in this entry or the next" with scenarios {
   other = each("out 1 rice", "close")
   in_stocked_shop(() => check_concurrent("close", other, reads: ["stock", "status", "close"]))

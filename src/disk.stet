@@ -64,12 +64,25 @@ fn lock(folder: Path) -> io.Lock {
   io.lock("{folder}/") catch io.Error { reason: :missing, .. } { fail Trouble.not_started }
 }
 
-pub fn load_saved(folder: Path) -> Saved {
+// A run that was killed, or whose save failed, may have left a file that a power cut would still
+// take back. So it's synced before she's told that something is in it, unless it's saved again
+// anyway.
+fn make_lasting(folder: Path) { io.sync(folder) }
+
+fn load_saved(folder: Path) -> Saved {
   file = io.read(working_file(folder)) catch io.Error { reason: :missing, .. } {
     fail Trouble.not_started
   }
 
   decode(file) else fail Trouble.damaged
+}
+
+// Like `load_saved`, but what it returns is safe from a power cut. The sync comes second, so it
+// covers whatever was read, with no need for the lock.
+pub fn load_lasting(folder: Path) -> Saved {
+  saved = load_saved(folder)
+  make_lasting(folder)
+  saved
 }
 
 pub fn load(folder: Path) -> Storeroom {
@@ -98,7 +111,11 @@ pub fn start(folder: Path) {
 pub fn change<E>(folder: Path, apply: fn(edit Storeroom) fails E) -> Storeroom {
   _lock = lock(folder)
   var storeroom = load(folder)
-  apply(edit storeroom)
+  apply(edit storeroom) catch refusal {
+    make_lasting(folder)  // A refusal may show a line, or say that an item is listed.
+    fail refusal
+  }
+
   save(folder, :recording(storeroom))
   storeroom
 }
@@ -138,19 +155,12 @@ pub fn finish_rebuild<E>(folder: Path, finish: fn(Rebuild) -> Storeroom fails E)
 // Returns the backup's name. That comes from its contents, so it never replaces a different backup.
 // The destination isn't created, since a missing one usually means that a stick isn't plugged in.
 pub fn back_up(folder: Path, destination: Path, today: Date) -> Text {
-  storeroom = load_lasting(folder)
+  // A backup with lines that a power cut took back would disagree with the notebook.
+  :recording(storeroom) = load_lasting(folder) else fail Trouble.restoring
   file = encode(:recording(storeroom))
   name = "paperstock-{today}-line-{storeroom.lines.size}-{fingerprint(file)}.backup"
   io.save("{destination}/{name}", file)
   name
-}
-
-// A run that was killed may have left lines that a power cut would still take back. A backup with
-// those would disagree with the notebook, so they're synced first.
-fn load_lasting(folder: Path) -> Storeroom {
-  _lock = lock(folder)
-  io.sync(folder)
-  load(folder)
 }
 
 fn fingerprint(file: [u8]) -> Text { codec.hex(sha256.sha256(file)[..6]) }

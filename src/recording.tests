@@ -57,6 +57,21 @@ test "whatever fails, a movement is saved whole or not at all" with scenarios {
   in_stocked_shop(() => check_all_or_nothing("out 3 rice", reads: ["stock", "status"]))
 }
 
+test "a movement that she's told is there, after a run that failed, survives a power cut"
+    with scenarios {
+  in_stocked_shop(() => {
+    _ = simulate(() => run_command("new salt"))
+    is_there = if each(true, false) {
+      run("status").contains("new salt")
+    } else {
+      run_command("new salt") == refusal(`"salt" is already an item.`)
+    }
+
+    scenarios.power_loss()
+    expect not is_there or run("stock").contains("salt")
+  })
+}
+
 test "two people at once act as if one came after the other" with scenarios {
   other = each("out 15 rice", "in 1 rice", "stock")
   in_stocked_shop(() => check_concurrent("out 10 rice", other, reads: ["stock", "status"]))

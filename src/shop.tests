@@ -27,12 +27,12 @@ pub fn run_all(commands: [Str]) {
   for command in commands { _ = run(command) }
 }
 
-// Closes the day, and returns the lines that it asks to have copied.
-pub fn close_day() -> List<Text> {
-  run("close")
-    .lines()
-    .filter_map(line => if line.get(0)?.is_digit() == true { Text(line) } else { none })
+pub fn notebook_lines(printed: Str) -> List<Text> {
+  printed.lines().map(line => Text(line.trim())).filter(line => line.get(0)?.is_digit() == true)
 }
+
+// Closes the day, and returns the lines that it asks to have copied.
+pub fn close_day() -> List<Text> { notebook_lines(run("close")) }
 
 pub fn refusal(message: Str, exit_code: Int = 1) -> CommandResult {
   CommandResult { exit_code, stderr: "paperstock: {message}\n" }
