@@ -57,19 +57,21 @@ pub spec fn is_result_of(movement: Movement, before: Stock, after: Stock) -> Boo
   }
 }
 
+// A new item's name has to be free. Any other movement has to name an item, and keep its quantity
+// in range.
+pub spec fn is_possible(movement: Movement, before: Stock) -> Bool {
+  match before.items.first_where(item => item.name == movement.name) {
+    none => movement.action is :listed
+    some(item) => movement.action is not :listed
+      and 0 <= quantity_after(item.quantity, movement.action) <= Int.max_value()
+  }
+}
+
 pub fn Stock.apply(edit self, movement: Movement) {
   // A movement that's refused changes nothing.
   claim if fails { self == old self }
 
-  // It's only refused for a name that's taken or unknown, or a quantity that's out of range.
-  spec is_listed = (old @items).any(item => item.name == movement.name)
-  claim if fails and is_listed == (movement.action is not :listed) {
-    any item in old @items {
-      item.name == movement.name
-        and not 0 <= quantity_after(item.quantity, movement.action) <= Int.max_value()
-    }
-  }
-
+  claim succeeds == is_possible(movement, old self)
   claim if succeeds { is_result_of(movement, old self, self) }
 
   name = movement.name
@@ -85,6 +87,20 @@ pub fn Stock.apply(edit self, movement: Movement) {
     :came_in(amount) => held.checked_add(amount) else fail Refusal.too_many(name)
     :went_out(amount) => Quantity.of(held - amount) else fail Refusal.too_few(@items[position])
     :counted(quantity) => quantity
+  }
+}
+
+// No movement gives two items the same name, so a name always leads to the whole of its quantity.
+pub proof fn names_stay_distinct(movement: Movement, before: Stock, after: Stock) {
+  require has_distinct_names(before)
+  require is_possible(movement, before) and is_result_of(movement, before, after)
+
+  claim has_distinct_names(after)
+}
+
+spec fn has_distinct_names(stock: Stock) -> Bool {
+  every at, item in stock.items {
+    every earlier in 0..at { stock.items[earlier].name != item.name }
   }
 }
 

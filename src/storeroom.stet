@@ -36,10 +36,13 @@ pub fn Storeroom.new() -> Storeroom {
 }
 
 pub fn Storeroom.record(edit self, movement: Movement) {
+  claim succeeds == stock.is_possible(movement, old @stock)
   claim if fails { self == old self }
   claim if succeeds {
-    stock.is_result_of(movement, old @stock, @stock) and @closing == old @closing
+    stock.is_result_of(movement, old @stock, @stock) and @movements == old @movements + [movement]
   }
+
+  claim self == Storeroom { ..old self, stock: @stock, movements: @movements }
 
   @stock.apply(movement)
   @movements.push(movement)
@@ -50,6 +53,7 @@ pub fn Storeroom.record(edit self, movement: Movement) {
 pub fn Storeroom.close(edit self, today: Date) {
   claim @stock == old @stock and @closing.stock == @stock and @movements.is_empty()
   claim every number in (old @lines).size + 1..=@lines.size { @waiting.has(number) }
+  claim every number in @waiting { number > (old @lines).size or (old @waiting).has(number) }
   claim if (old @movements).is_empty() {
     self == old self
   } else {
@@ -77,7 +81,8 @@ pub fn Storeroom.close(edit self, today: Date) {
 
 // The next paper entry: all that has been closed, and isn't known to be in the notebook.
 pub fn Storeroom.lines_to_copy(self) -> List<Line> {
-  claim every number in @waiting { result.has(@lines[number - 1]) }
+  claim every line in @lines { result.has(line) == @waiting.has(line.number) }
+  claim result.size == @waiting.size and every line in result { @lines.has(line) }
 
   @waiting.map(number => @lines[number - 1])
 }
@@ -126,6 +131,8 @@ pub fn Storeroom.catch_up(edit self, entry: [Line]) -> Bool {
     (old @closing).read_entry(entry) == @closing
       and @stock == @closing.stock
       and @lines == old @lines + entry
+      and @movements.is_empty()
+      and @waiting == old @waiting
   } else {
     self == old self
   }
