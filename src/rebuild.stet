@@ -23,14 +23,23 @@ pub type Progress =
 pub type Fault = skips_ahead | differs_from(Line) | fails_check
 
 pub fn Rebuild.new(take backup: Storeroom) -> Rebuild {
+  claim result.storeroom == backup and result.unfinished.is_empty()
+
   Rebuild { storeroom: backup, unfinished: [] }
 }
 
 pub fn Rebuild.next_number(self) -> LineNumber { @storeroom.lines.size + @unfinished.size + 1 }
 
+// The backup's lines, and those that have been accepted since.
+pub spec fn Rebuild.known_lines(self) -> [Line] { @storeroom.lines + @unfinished }
+
 // A backup may have lines that she hadn't confirmed yet. If they're in the notebook, they come
 // first.
 pub fn Rebuild.number_to_ask_for(self) -> LineNumber {
+  // She's never asked to skip a line, or to repeat one that she has already typed.
+  claim result == @next_number() or @storeroom.waiting.has(result)
+  claim if @storeroom.waiting.is_empty() { result == @next_number() }
+
   if @unfinished.is_empty() { @storeroom.last_confirmed() + 1 } else { @next_number() }
 }
 
@@ -54,6 +63,43 @@ pub fn Rebuild.accept(edit self, typed: Typed) -> Progress {
   } else {
     @storeroom.stock == old @storeroom.stock
   }
+
+  // A line that's accepted is kept, with all those before it.
+  claim if succeeds {
+    match result {
+      :already_known => @known_lines() == (old self).known_lines()
+      :entry_goes_on | :entry_applied =>
+        typed.line() is some(line) and @known_lines() == (old self).known_lines() + [line]
+      :entry_dropped => @known_lines() == old @storeroom.lines
+    }
+  }
+
+  // An entry is read once it has all its lines. It's applied if it's sound, and dropped if it
+  // isn't.
+  claim if succeeds and typed.number == (old self).next_number() and typed.line() is some(line) {
+    entry = old @unfinished + [line]
+    if entries.line_count(entry[0]) is some(count) and entry.size < count {
+      result is :entry_goes_on and @storeroom == old @storeroom
+    } else if (old @storeroom.closing).read_entry(entry) is some(closing) {
+      result is :entry_applied
+        and @storeroom.closing == closing
+        and @storeroom.movements.is_empty()
+        and @unfinished.is_empty()
+    } else {
+      result is :entry_dropped and @storeroom == old @storeroom
+    }
+  }
+
+  // A line that fails its check can't drop an entry, and nor can one from an earlier entry.
+  claim if succeeds and result is :entry_dropped {
+    typed.number > (old @storeroom.lines).size
+      and typed.line() is some(line)
+      and line.passes(old @storeroom.closing.chain)
+  }
+
+  // An exact repeat is reported as one, and nothing else is.
+  claim (succeeds and result is :already_known)
+    == (typed.line() is some(line) and (old self).known_lines().has(line))
 
   if typed.number > @next_number() { fail Fault.skips_ahead }
   if typed.number <= @storeroom.lines.size {
