@@ -1,5 +1,7 @@
 // Spells an entry in as few symbols as is practical. FORMAT.md describes the format, which can't
 // change.
+part proofs/shorthand
+
 import ./changes { Changes }
 import ./stock { Name }
 import ./symbols { Symbol, base }
@@ -15,11 +17,33 @@ const space: Symbol = 26
 const other_byte: Symbol = 27
 const end_of_name: Symbol = 28
 
+// Each part of the format has a spec function that spells it. Its writer claims to return that, and
+// its reader claims that if that comes next, it returns the same value and moves past it.
+pub spec fn spelled_number(value: Int) -> [Symbol] {
+  spelled_leading(value / final_digits) + [value.floor_mod(final_digits)]
+}
+
+spec fn spelled_leading(value: Int) -> [Symbol] {
+  claim every digit in result { digit >= final_digits }
+  claim if value >= 0 { leading_value(result) == value }
+
+  if value <= 0 { return [] }
+  spelled_leading((value - 1) / leading_digits) + [final_digits + (value - 1) % leading_digits]
+}
+
+spec fn leading_value(digits: [Symbol]) -> Int {
+  last = digits.last() else return 0
+  leading_value(digits[..digits.size - 1]) * leading_digits + last - final_digits + 1
+}
+
 pub fn number(value: Int) -> List<Symbol> {
   require value >= 0
+  claim result == spelled_number(value)
 
   var digits: List<Symbol> = [value % final_digits], rest = value / final_digits
   while rest > 0 {
+    invariant spelled_leading(rest) + digits == spelled_number(value)
+
     digits.insert(0, final_digits + (rest - 1) % leading_digits)
     rest = (rest - 1) / leading_digits
   }
@@ -74,8 +98,28 @@ fn Reader.symbol(edit self) -> Symbol? {
 }
 
 pub fn Reader.number(edit self) -> Int? {
+  claim every written: Int {
+    if written >= 0 and (old @rest).starts_with(spelled_number(written)) {
+      result == written and old @rest == spelled_number(written) + @rest
+    }
+  }
+
   var value = 0
   loop {
+    spec done = (old @rest).size - @rest.size
+
+    invariant done >= 0 and @rest == (old @rest)[done..]
+    invariant every digit in (old @rest)[..done] { digit >= final_digits }
+    invariant value == leading_value((old @rest)[..done])
+
+    prove every written: Int {
+      if written >= 0 and (old @rest).starts_with(spelled_number(written)) {
+        has_next_digit(written, old @rest, done)
+      }
+    } by {
+      next_digit(written, old @rest, done)
+    }
+
     digit = try @symbol()
     if digit < final_digits {
       return (try value.checked_mul(final_digits)).checked_add(digit)
