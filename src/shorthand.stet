@@ -51,10 +51,26 @@ pub fn number(value: Int) -> List<Symbol> {
   digits
 }
 
+spec fn spelled_byte(byte: u8) -> List<Symbol> {
+  match byte {
+    'a'..='z' => [Int(byte) - 'a']
+    ' ' => [space]
+    else => [other_byte] + spelled_number((Int(byte) - '0').floor_mod(256))
+  }
+}
+
+spec fn spelled_name(text: Name) -> List<Symbol> {
+  text.bytes.flat_map(spelled_byte) + [end_of_name]
+}
+
 // Bytes are counted from '0', so that the digits in a name such as "rice 50kg" are short.
 fn name(text: Name) -> List<Symbol> {
+  claim result == spelled_name(text)
+
   var spelled = List<Symbol>()
-  for byte in text.bytes {
+  for at, byte in text.bytes {
+    invariant spelled == text.bytes[..at].flat_map(spelled_byte)
+
     match byte {
       'a'..='z' => spelled.push(Int(byte - 'a'))
       ' ' => spelled.push(space)
@@ -99,7 +115,7 @@ fn Reader.symbol(edit self) -> Symbol? {
 
 pub fn Reader.number(edit self) -> Int? {
   claim every written: Int {
-    if written >= 0 and (old @rest).starts_with(spelled_number(written)) {
+    if written >= 0 and spelled_number(written).is_prefix_of(old @rest) {
       result == written and old @rest == spelled_number(written) + @rest
     }
   }
@@ -113,7 +129,7 @@ pub fn Reader.number(edit self) -> Int? {
     invariant value == leading_value((old @rest)[..done])
 
     prove every written: Int {
-      if written >= 0 and (old @rest).starts_with(spelled_number(written)) {
+      if written >= 0 and spelled_number(written).is_prefix_of(old @rest) {
         has_next_digit(written, old @rest, done)
       }
     } by {
@@ -130,8 +146,30 @@ pub fn Reader.number(edit self) -> Int? {
 }
 
 fn Reader.name(edit self) -> Name? {
+  claim every written: Name {
+    if spelled_name(written).is_prefix_of(old @rest) {
+      result == written and old @rest == spelled_name(written) + @rest
+    }
+  }
+
   var text = List<u8>()
   loop {
+    invariant every written: Name {
+      if spelled_name(written).is_prefix_of(old @rest) {
+        written.bytes.starts_with(text) and old @rest == text.flat_map(spelled_byte) + @rest
+      }
+    }
+
+    prove every written: Name {
+      if spelled_name(written).is_prefix_of(old @rest) {
+        if text.size < written.size {
+          spelled_byte(written.bytes[text.size]).is_prefix_of(@rest)
+        } else {
+          @rest.starts_with([end_of_name])
+        }
+      }
+    }
+
     match try @symbol() {
       shorthand.end_of_name => return Name.of(try text.utf8())
       shorthand.space => text.push(' ')

@@ -25,7 +25,7 @@ spec fn has_next_digit(written: Int, symbols: [Symbol], done: Int) -> Bool {
 }
 
 proof fn next_digit(written: Int, symbols: [Symbol], done: Int) {
-  require written >= 0 and symbols.starts_with(spelled_number(written))
+  require written >= 0 and spelled_number(written).is_prefix_of(symbols)
   require 0 <= done <= symbols.size and every digit in symbols[..done] { digit >= final_digits }
   claim has_next_digit(written, symbols, done)
 
