@@ -81,18 +81,47 @@ fn name(text: Name) -> List<Symbol> {
   spelled + [end_of_name]
 }
 
+spec fn spelled_names(new_names: [Name]) -> List<Symbol> {
+  spelled_number(new_names.size) + new_names.flat_map(spelled_name)
+}
+
+fn names(new_names: [Name]) -> List<Symbol> {
+  claim result == spelled_names(new_names)
+
+  var spelled = number(new_names.size)
+  for at, new_name in new_names {
+    invariant spelled == spelled_number(new_names.size) + new_names[..at].flat_map(spelled_name)
+
+    spelled += name(new_name)
+  }
+
+  spelled
+}
+
+spec fn spelled_count_and_sign(count: Int, is_negative: Bool) -> [Symbol] {
+  spelled_number(2 * count + Int(is_negative))
+}
+
 // A sign shares a symbol with a count that's usually small.
 fn count_and_sign(count: Int, is_negative: Bool) -> List<Symbol> {
   number(2 * count + Int(is_negative))
 }
 
-pub fn encode(entry: Entry) -> List<Symbol> {
-  var spelled = count_and_sign(entry.days_since_last.abs(), entry.days_since_last < 0)
-  spelled += number(entry.changes.new_names.size)
-  for new_name in entry.changes.new_names { spelled += name(new_name) }
+spec fn spelled_amounts(all: [Int]) -> [Symbol] {
+  unchanged = all.find_where(amount => amount != 0) else return []
+  spelled_count_and_sign(unchanged, all[unchanged] < 0)
+    + spelled_number(all[unchanged].abs())
+    + spelled_amounts(all[unchanged + 1..])
+}
 
-  var unchanged = 0
-  for amount in entry.changes.amounts {
+fn amounts(all: [Int]) -> List<Symbol> {
+  claim result == spelled_amounts(all)
+
+  var spelled = List<Symbol>(), unchanged = 0
+  for at, amount in all {
+    invariant 0 <= unchanged <= at and every passed in at - unchanged..at { all[passed] == 0 }
+    invariant spelled + spelled_amounts(all[at - unchanged..]) == spelled_amounts(all)
+
     if amount == 0 {
       unchanged += 1
     } else {
@@ -102,6 +131,20 @@ pub fn encode(entry: Entry) -> List<Symbol> {
   }
 
   spelled
+}
+
+pub spec fn spelled_entry(entry: Entry) -> List<Symbol> {
+  spelled_count_and_sign(entry.days_since_last.abs(), entry.days_since_last < 0)
+    + spelled_names(entry.changes.new_names)
+    + spelled_amounts(entry.changes.amounts)
+}
+
+pub fn encode(entry: Entry) -> List<Symbol> {
+  claim result == spelled_entry(entry)
+
+  count_and_sign(entry.days_since_last.abs(), entry.days_since_last < 0)
+    + names(entry.changes.new_names)
+    + amounts(entry.changes.amounts)
 }
 
 // Its methods take a value off the front of `rest`, or return none if that's malformed.
@@ -114,6 +157,7 @@ fn Reader.symbol(edit self) -> Symbol? {
 }
 
 pub fn Reader.number(edit self) -> Int? {
+  claim if result is some(found) { found >= 0 }
   claim every written: Int {
     if written >= 0 and spelled_number(written).is_prefix_of(old @rest) {
       result == written and old @rest == spelled_number(written) + @rest
@@ -126,7 +170,7 @@ pub fn Reader.number(edit self) -> Int? {
 
     invariant done >= 0 and @rest == (old @rest)[done..]
     invariant every digit in (old @rest)[..done] { digit >= final_digits }
-    invariant value == leading_value((old @rest)[..done])
+    invariant value == leading_value((old @rest)[..done]) and value >= 0
 
     prove every written: Int {
       if written >= 0 and spelled_number(written).is_prefix_of(old @rest) {
@@ -179,26 +223,105 @@ fn Reader.name(edit self) -> Name? {
   }
 }
 
+fn Reader.names(edit self) -> List<Name>? {
+  claim every written: List<Name> {
+    if spelled_names(written).is_prefix_of(old @rest) {
+      result == written and old @rest == spelled_names(written) + @rest
+    }
+  }
+
+  count = try @number()
+  var found = List<Name>()
+  for at in 0..count {
+    invariant every written: List<Name> {
+      if spelled_names(written).is_prefix_of(old @rest) {
+        count == written.size
+          and found == written[..at]
+          and old @rest == spelled_number(count) + written[..at].flat_map(spelled_name) + @rest
+      }
+    }
+
+    found.push(try @name())
+  }
+
+  found
+}
+
 // Returns the count, and 1 or -1.
 fn Reader.count_and_sign(edit self) -> (Int, Int)? {
+  claim if result is some((count, _)) { count >= 0 }
+  claim every count: Int {
+    every is_negative: Bool {
+      spelled = spelled_count_and_sign(count, is_negative)
+      if 0 <= 2 * count < Int.max_value() and spelled.is_prefix_of(old @rest) {
+        result == (count, if is_negative { -1 } else { 1 }) and old @rest == spelled + @rest
+      }
+    }
+  }
+
   both = try @number()
   (both / 2, if both % 2 == 1 { -1 } else { 1 })
 }
 
-// `item_count` is how many items there were before this entry.
-pub fn decode(spelled: [Symbol], item_count: Size) -> Entry? {
-  var reader = Reader { rest: spelled }
-  (days, direction) = try reader.count_and_sign()
-  var new_names = List<Name>()
-  for _ in 0..try reader.number() { new_names.push(try reader.name()) }
+// Takes all that's left.
+fn Reader.amounts(edit self, item_count: Size) -> List<Int>? {
+  claim every written: List<Int> {
+    if are_amounts(written, item_count) and old @rest == spelled_amounts(written) {
+      result == written
+    }
+  }
 
-  var amounts = List.filled(item_count + new_names.size, 0), next = 0
-  while not reader.rest.is_empty() {
-    (unchanged, sign) = try reader.count_and_sign()
-    if unchanged >= amounts.size - next { return none }
-    amounts[next + unchanged] = sign * try reader.number()
+  var found = List.filled(item_count, 0), next = 0
+  while not @rest.is_empty() {
+    invariant found.size == item_count and 0 <= next <= item_count
+    invariant every at in next..item_count { found[at] == 0 }
+    invariant every written: List<Int> {
+      if are_amounts(written, item_count) and old @rest == spelled_amounts(written) {
+        found[..next] == written[..next] and @rest == spelled_amounts(written[next..])
+      }
+    }
+
+    prove every written: List<Int> {
+      if are_amounts(written, item_count) and old @rest == spelled_amounts(written) {
+        written[next..].find_where(amount => amount != 0) is some(skip)
+          and spelled_count_and_sign(skip, written[next + skip] < 0).is_prefix_of(@rest)
+          and @rest
+            == spelled_count_and_sign(skip, written[next + skip] < 0)
+              + spelled_number(written[next + skip].abs())
+              + spelled_amounts(written[next + skip + 1..])
+      }
+    }
+
+    (unchanged, sign) = try @count_and_sign()
+    if unchanged >= found.size - next { return none }
+    found[next + unchanged] = sign * try @number()
     next += unchanged + 1
   }
 
-  Entry { days_since_last: direction * days, changes: Changes { new_names, amounts } }
+  found
+}
+
+spec fn are_amounts(all: [Int], item_count: Int) -> Bool {
+  all.size == item_count and every amount in all { amount > Int.min_value() }
+}
+
+// Whether the entry has an amount for each item, and no number that's too large to read.
+pub spec fn Entry.is_well_formed(self, item_count: Int) -> Bool {
+  are_amounts(@changes.amounts, item_count + @changes.new_names.size)
+    and 2 * @days_since_last.abs() < Int.max_value()
+}
+
+// `item_count` is how many items there were before this entry.
+pub fn decode(spelled: [Symbol], item_count: Size) -> Entry? {
+  claim every written: Entry {
+    if written.is_well_formed(item_count) and spelled == spelled_entry(written) {
+      result == written
+    }
+  }
+
+  var reader = Reader { rest: spelled }
+  (days, direction) = try reader.count_and_sign()
+  new_names = try reader.names()
+  changes = Changes { new_names, amounts: try reader.amounts(item_count + new_names.size) }
+  Entry { days_since_last: direction * days, changes }
 }
