@@ -14,6 +14,7 @@ pub fn can_follow(before: Stock, after: Stock) -> Bool {
 
 pub fn between(before: Stock, after: Stock) -> Changes {
   require can_follow(before, after)
+  claim every amount in result.amounts { amount > Int.min_value() }
 
   Changes {
     new_names: after.items[before.items.size..].map(item => item.name),

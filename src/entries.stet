@@ -38,17 +38,61 @@ pub fn Closing.write_entry(self, first: LineNumber, stock: Stock, date: Date) ->
   require changes.can_follow(@stock, stock)
   claim every at, line in result { line.number == first + at }
 
-  spelled = shorthand.encode(Entry {
+  // The lines give back every name and quantity, and the first says how many of them there are.
+  claim if @read_entry(result) returns read {
+    read is some(next) and next.stock == stock and next.date == date
+  }
+
+  claim result.size > 0 and line_count(result[0]) == result.size
+
+  written = Entry {
     days_since_last: Int(date.day_number()) - @date.day_number(),
     changes: changes.between(@stock, stock),
-  })
+  }
 
+  spelled = shorthand.encode(written)
   sealed = shorthand.number(spelled.size) + spelled
   content = sealed + seal(next_chain(@chain, sealed, stock), sealed.size)
+  entry = in_lines(@chain, first, content)
+
+  // What `read_entry` and `line_count` find, step by step.
+  spec body = shorthand.spelled_entry(written)
+  spec head = shorthand.spelled_number(body.size)
+  spec end = head.size + body.size
+  proof changes.nothing_is_lost(@stock, stock)
+  prove written.is_well_formed(@stock.items.size)
+  prove content.size == with_seal_size(end)
+  prove head.is_prefix_of(content)
+  prove find_shorthand(content) == Span { start: head.size, end }
+  prove content[head.size..end] == body
+  prove content[..end] == head + body
+  prove @date.plus_days(written.days_since_last) == date
+  proof shorthand.number_is_short(body.size)
+  prove head.is_prefix_of(entry[0].content())
+  entry
+}
+
+// The lines' content, without their check groups.
+spec fn joined(entry: [Line]) -> [Symbol] {
+  entry.flat_map(line => line.symbols[..max(line.symbols.size - lines.check_size, 0)])
+}
+
+fn in_lines(chain: Chain, first: LineNumber, content: [Symbol]) -> List<Line> {
+  require content.size % group_size == 0
+  claim every at, line in result { line.number == first + at and line.passes(chain) }
+  claim result.size == content.size.ceil_div(max_content_size) and joined(result) == content
+  claim if result.first() is some(line) { line.content() == content.first_items(max_content_size) }
 
   var entry = List<Line>()
-  for part in content.chunks(max_content_size) {
-    entry.push(Line.with_check(@chain, first + entry.size, part))
+  for at in 0..content.size.ceil_div(max_content_size) {
+    invariant entry.size == at and joined(entry) == content.first_items(at * max_content_size)
+    invariant every earlier, line in entry { line.number == first + earlier and line.passes(chain) }
+    invariant if entry.first() is some(line) {
+      line.content() == content.first_items(max_content_size)
+    }
+
+    part = content[at * max_content_size..].first_items(max_content_size)
+    entry.push(Line.with_check(chain, first + at, part))
   }
 
   entry
@@ -66,11 +110,17 @@ fn find_shorthand(content: [Symbol]) -> Span? {
 
 // Returns how many lines there are in the entry that begins with this one.
 pub fn line_count(first: Line) -> Int? {
+  require first.symbols.size >= lines.check_size
+  claim never panics
+  claim terminates
+
   with_seal_size((try find_shorthand(first.content())).end).ceil_div(max_content_size)
 }
 
 // Returns none unless `entry` is exactly the lines of an entry that follows this closing.
 pub fn Closing.read_entry(self, entry: [Line]) -> Closing? {
+  claim never panics
+  claim terminates
   claim if result is some(next) { changes.can_follow(@stock, next.stock) }
   claim if result is not none {
     every line in entry { line.passes(@chain) }

@@ -58,6 +58,7 @@ fn check_symbol(row: Int, salted: [u8; 32], content: [Symbol]) -> Symbol {
 
 pub fn Line.with_check(chain: Chain, number: LineNumber, content: [Symbol]) -> Line {
   require is_content_size(content.size)
+  claim result.number == number and result.passes(chain) and result.content() == content
 
   salted = salt(chain, number, content.size)
   check_group = List.filled_by(check_size, row => check_symbol(row, salted, content))

@@ -115,6 +115,8 @@ spec fn spelled_amounts(all: [Int]) -> [Symbol] {
 }
 
 fn amounts(all: [Int]) -> List<Symbol> {
+  proved require every amount in all { amount > Int.min_value() }
+  claim never panics
   claim result == spelled_amounts(all)
 
   var spelled = List<Symbol>(), unchanged = 0
@@ -140,7 +142,9 @@ pub spec fn spelled_entry(entry: Entry) -> List<Symbol> {
 }
 
 pub fn encode(entry: Entry) -> List<Symbol> {
+  proved require entry.is_well_formed(entry.changes.amounts.size - entry.changes.new_names.size)
   claim result == spelled_entry(entry)
+  claim never panics
 
   count_and_sign(entry.days_since_last.abs(), entry.days_since_last < 0)
     + names(entry.changes.new_names)

@@ -57,14 +57,19 @@ pub fn Storeroom.close(edit self, today: Date) {
   claim if (old @movements).is_empty() {
     self == old self
   } else {
-    (old @closing).read_entry(@lines[(old @lines).size..]) == @closing
+    (old @closing).read_entry(@lines[(old @lines).size..]) == @closing and @closing.date == today
   }
+
+  // The day can always be closed, and the check below never fails.
+  claim never panics
 
   if @movements.is_empty() { return }
   entry = @closing.write_entry(@lines.size + 1, @stock, today)
 
   // The lines are read just as a restore would read them, before anyone is asked to copy them.
-  next = @closing.read_entry(entry) else panic("a new entry can be read")
+  read = @closing.read_entry(entry)
+  prove read is some(found) and found.stock == @stock
+  next = read else panic("a new entry can be read")
   if next.stock != @stock { panic("a new entry gives back the stock") }
 
   @closing = next

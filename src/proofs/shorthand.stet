@@ -31,3 +31,19 @@ proof fn next_digit(written: Int, symbols: [Symbol], done: Int) {
 
   leading_value_grows(spelled_leading(written / final_digits), done)
 }
+
+proof fn leading_digits_are_few(value: Int, count: Int) {
+  require count >= 0 and value < leading_digits.power(count)
+  claim spelled_leading(value).size <= count
+
+  if value > 0 {
+    leading_digits_are_few((value - 1) / leading_digits, count - 1)
+  }
+}
+
+pub proof fn number_is_short(value: Int) {
+  require 0 <= value <= Int.max_value()
+  claim spelled_number(value).size <= 17
+
+  leading_digits_are_few(value / final_digits, 16)
+}
