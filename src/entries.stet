@@ -138,3 +138,30 @@ pub fn Closing.read_entry(self, entry: [Line]) -> Closing? {
 
   Closing { stock, date: try @date.plus_days(decoded.days_since_last), chain }
 }
+
+// The closing that these lines lead to, or none unless they're a run of whole, sound entries.
+pub spec fn Closing.after(self, notebook: [Line]) -> Closing? {
+  decreases notebook.size
+
+  first = notebook.first() else return self
+  if first.symbols.size < lines.check_size { return none }
+  count = try line_count(first)
+  if not 0 < count <= min(notebook.size, Size.max_items()) { return none }
+  (try @read_entry(notebook[..count])).after(notebook[count..])
+}
+
+// Reading a notebook in two parts comes to the same as reading it at once.
+pub proof fn reading_carries_on(start: Closing, earlier: [Line], later: [Line]) {
+  claim if start.after(earlier) is some(middle) {
+    start.after(earlier + later) == middle.after(later)
+  }
+
+  decreases earlier.size
+
+  if earlier.size > 0
+      and start.after(earlier) is not none
+      and line_count(earlier[0]) is some(count)
+      and start.read_entry(earlier[..count]) is some(next) {
+    reading_carries_on(next, earlier[count..], later)
+  }
+}

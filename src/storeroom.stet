@@ -28,7 +28,29 @@ pub type Storeroom {
     every number in old @waiting { @waiting.has(number) }
   }
 
+  // Whatever she does, the storeroom follows from what it was. `catch_up` is only for a restore.
+  claim every method except [catch_up] { @follows(old self) }
+
 pub Storeroom is Bytes
+
+// Whether this has all of the backup's lines, and those after them lead from the backup's last
+// closing to this one's.
+pub spec fn Storeroom.follows(self, backup: Storeroom) -> Bool {
+  backup.lines.is_prefix_of(@lines)
+    and backup.closing.after(@lines[backup.lines.size..]) == @closing
+}
+
+// So a storeroom follows every backup of it, however old.
+pub proof fn backups_stay_good(backup: Storeroom, later: Storeroom, latest: Storeroom) {
+  require later.follows(backup) and latest.follows(later)
+  claim latest.follows(backup)
+
+  entries.reading_carries_on(
+    backup.closing,
+    later.lines[backup.lines.size..],
+    latest.lines[later.lines.size..],
+  )
+}
 
 pub fn Storeroom.new() -> Storeroom {
   closing = Closing.of_blank_notebook()
