@@ -90,6 +90,20 @@ pub fn Rebuild.accept(edit self, typed: Typed) -> Progress {
     }
   }
 
+  // A line that she has typed is in the notebook, so it no longer waits to be copied.
+  claim if succeeds {
+    every number: LineNumber {
+      @storeroom.waiting.has(number)
+        == (number != typed.number and (old @storeroom.waiting).has(number))
+    }
+  }
+
+  // Nothing else changes until an entry is applied.
+  claim (succeeds and result is :entry_applied)
+    or (@storeroom.lines == old @storeroom.lines
+      and @storeroom.closing == old @storeroom.closing
+      and @storeroom.movements == old @storeroom.movements)
+
   // A line that fails its check can't drop an entry, and nor can one from an earlier entry.
   claim if succeeds and result is :entry_dropped {
     typed.number > (old @storeroom.lines).size

@@ -1,0 +1,72 @@
+// The program's promise: any backup, with the lines that follow it, gives back every quantity.
+//
+// A claim can't make calls that edit, so the restore is acted out here, on the real Rebuild. The
+// program never runs this. It's here to be proved.
+import ./entries
+import ./lines { Line, Typed }
+import ./rebuild { Rebuild }
+import ./storeroom { Storeroom }
+
+// Restores the storeroom that was `lost`. She first types `first_tries`, which may be any lines in
+// any order, with any slips that the check catches. Then she types the rest as she's asked to.
+pub fn restore(backup: Storeroom, lost: Storeroom, first_tries: [Typed]) -> Storeroom? {
+  proved require lost.follows(backup)
+  claim result is some(restored)
+    and restored.lines == lost.lines
+    and restored.closing == lost.closing
+    and restored.stock == if lost.lines == backup.lines { backup.stock } else { lost.closing.stock }
+
+  var rebuild = Rebuild(backup)
+  for typed in first_tries {
+    if not escapes_check(typed, rebuild, lost) { type_in(edit rebuild, typed, backup, lost) }
+  }
+
+  for number in rebuild.number_to_ask_for()..lost.lines.size + 1 {
+    invariant is_under_way(rebuild, backup, lost)
+    invariant number <= rebuild.next_number()
+    invariant not rebuild.storeroom.waiting.any(waiting => waiting == number - 1)
+
+    type_in(edit rebuild, as_typed(lost.lines[number - 1]), backup, lost)
+  }
+
+  rebuild.finish(lost.lines.size)
+}
+
+fn as_typed(line: Line) -> Typed {
+  claim result.number == line.number and result.line() == line
+
+  Typed { number: line.number, marks: line.symbols.map(symbol => some(symbol)) }
+}
+
+// Whether this passes its check, though it isn't a line of the notebook.
+fn escapes_check(typed: Typed, rebuild: Rebuild, lost: Storeroom) -> Bool {
+  typed.line() is some(line)
+    and line.passes(rebuild.storeroom.closing.chain)
+    and not lost.lines.has(line)
+}
+
+// The restore has some of the notebook's entries, and perhaps the start of the next one.
+spec fn is_under_way(rebuild: Rebuild, backup: Storeroom, lost: Storeroom) -> Bool {
+  room = rebuild.storeroom
+  lost.follows(room)
+    and rebuild.known_lines().is_prefix_of(lost.lines)
+    and (rebuild.unfinished.is_empty()
+      or (entries.line_count(rebuild.unfinished[0]) is some(count)
+        and rebuild.unfinished.size < count))
+    and room.lines.size >= backup.lines.size
+    and room.stock
+      == if room.lines.size == backup.lines.size { backup.stock } else { room.closing.stock }
+}
+
+fn type_in(edit rebuild: Rebuild, typed: Typed, backup: Storeroom, lost: Storeroom) {
+  proved require is_under_way(rebuild, backup, lost) and not escapes_check(typed, rebuild, lost)
+  claim is_under_way(rebuild, backup, lost)
+  claim rebuild.next_number() >= (old rebuild).next_number()
+  claim if typed.number <= (old rebuild).next_number()
+      and typed.line() is some(line)
+      and lost.lines.has(line) {
+    typed.number < rebuild.next_number() and not rebuild.storeroom.waiting.has(typed.number)
+  }
+
+  _ = rebuild.accept(typed) catch _ { return }
+}
