@@ -9,6 +9,8 @@ import ./slips
 import ./storeroom { Mismatch }
 
 pub fn close(folder: Path) {
+  claim before Console.print(_) { disk.change returned _ }
+
   today = calendar.today()
 
   // This saves even if nothing has moved. An earlier run may have been killed before its lines were

@@ -57,6 +57,9 @@ fn encode(saved: Saved) -> List<u8> { with_checksum(bytes.encode(saved)) }
 
 fn decode(file: [u8]) -> Saved? { bytes.try_decode<Saved>(try checked_contents(file)) }
 
+// What's saved reads back.
+pub proof fn file_reads_back(saved: Saved) { claim decode(encode(saved)) == saved }
+
 fn working_file(folder: Path) -> Path { "{folder}/storeroom" }
 
 // The lock is the kernel's, so a run that's killed never leaves it behind.
@@ -96,10 +99,17 @@ pub fn load_rebuild(folder: Path) -> Rebuild {
 }
 
 fn save(folder: Path, saved: Saved) {
+  claim if succeeds {
+    any io.save(path, file, _) returned _ { path == working_file(folder) and file == encode(saved) }
+  }
+
   io.save(working_file(folder), encode(saved)) catch cause { fail Trouble.unsaved(cause) }
 }
 
 pub fn start(folder: Path) {
+  // Starting never replaces a working file.
+  claim before save(_, _) { last io.exists(working_file(folder)) returned false }
+
   io.make_folders(folder)
   _lock = lock(folder)
   if io.exists(working_file(folder)) { fail Trouble.already_started }
@@ -109,6 +119,10 @@ pub fn start(folder: Path) {
 // Returns the changed storeroom, once it's safe from a power cut. If `apply` fails, nothing is
 // saved.
 pub fn change<E>(folder: Path, apply: fn(edit Storeroom) fails E) -> Storeroom {
+  claim if succeeds {
+    any save(to, saved) returned _ { to == folder and saved == :recording(result) }
+  }
+
   _lock = lock(folder)
   var storeroom = load(folder)
   apply(edit storeroom) catch refusal {
@@ -122,6 +136,14 @@ pub fn change<E>(folder: Path, apply: fn(edit Storeroom) fails E) -> Storeroom {
 
 // If this replaces a working file, sound or damaged, it returns the name of the copy that it kept.
 pub fn begin_rebuild(folder: Path, rebuild: Rebuild, may_replace: Bool) -> Text? {
+  // A working file is only replaced on request, and once a copy of it has been saved.
+  claim before save(_, _) {
+    last io.exists(working_file(folder)) returned false
+      or (may_replace and any io.read(_, _) returned had {
+        any io.save(_, kept, _) returned _ { kept == had }
+      })
+  }
+
   io.make_folders(folder)
   _lock = lock(folder)
   var kept_as: Text? = none
@@ -138,6 +160,10 @@ pub fn begin_rebuild(folder: Path, rebuild: Rebuild, may_replace: Bool) -> Text?
 }
 
 pub fn change_rebuild<E>(folder: Path, apply: fn(edit Rebuild) fails E) -> Rebuild {
+  claim if succeeds {
+    any save(to, saved) returned _ { to == folder and saved == :restoring(result) }
+  }
+
   _lock = lock(folder)
   var rebuild = load_rebuild(folder)
   apply(edit rebuild)
@@ -155,6 +181,10 @@ pub fn finish_rebuild<E>(folder: Path, finish: fn(Rebuild) -> Storeroom fails E)
 // Returns the backup's name. That comes from its contents, so it never replaces a different backup.
 // The destination isn't created, since a missing one usually means that a stick isn't plugged in.
 pub fn back_up(folder: Path, destination: Path, today: Date) -> Text {
+  claim before io.save(_, _, _) {
+    after load_saved(_) returned _ { io.sync(path: folder) returned _ }
+  }
+
   // A backup with lines that a power cut took back would disagree with the notebook.
   :recording(storeroom) = load_lasting(folder) else fail Trouble.restoring
   file = encode(:recording(storeroom))

@@ -11,6 +11,10 @@ import ./recording
 import ./restoring
 import ./stock { Amount, Quantity }
 
+// Files are only ever written whole and synced, and none is renamed or removed.
+claim never uses files except [files.read, io.save, io.sync, io.lock, io.make_folders]
+claim before io.save(_, _, is_durable) { is_durable }
+
 // Records a storeroom's stock, and backs it up as short lines to copy into a notebook.
 data Options {
   folder: cli.File?,  // where the working files are (default: ~/.local/share/paperstock)

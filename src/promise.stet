@@ -18,6 +18,9 @@ pub fn restore(backup: Storeroom, lost: Storeroom, first_tries: [Typed]) -> Stor
 
   var rebuild = Rebuild(backup)
   for typed in first_tries {
+    // No mistake takes the restore off its course.
+    invariant is_under_way(rebuild, backup, lost)
+
     if not escapes_check(typed, rebuild, lost) { type_in(edit rebuild, typed, backup, lost) }
   }
 

@@ -12,6 +12,9 @@ pub fn start(folder: Path) {
 }
 
 pub fn record(folder: Path, words: [Text], action: Action) {
+  // She's only told that it's saved once it is.
+  claim before Console.print(_) { disk.change returned _ }
+
   name = stock.parse_name(words.join(" "))
     else fail error.other("An item's name can't be blank, or have control characters.")
   storeroom = disk.change(folder, (edit room) => room.record(Movement { name, action }))

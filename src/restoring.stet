@@ -29,6 +29,8 @@ pub fn next_steps(rebuild: Rebuild) -> Text {
 
 // Each line is saved before it's answered, so this can be stopped at any moment and run again.
 pub fn replay(folder: Path) {
+  claim before announce(_, _, _) { last disk.change_rebuild returned _ }
+
   var rebuild = disk.load_rebuild(folder), input = io.stdin()
   if keyboard.is_person() {
     keyboard.say(
