@@ -1,3 +1,7 @@
+import codec
+import server/scenarios { write_file }
+import ./shop { on_new_computer, run, run_all }
+
 test "a file with any byte changed, or cut short anywhere, is refused" {
   var file = with_checksum("some stock")
   expect checked_contents(file) == "some stock".bytes
@@ -6,4 +10,64 @@ test "a file with any byte changed, or cut short anywhere, is refused" {
   expect checked_contents(file[..at]) is none
   file[at] ^= 1
   expect checked_contents(file) is none
+}
+
+// The first version wrote these files and lines. Don't make them again: if a test of them fails,
+// the backups that traders already have can't be read any more.
+const first_notebook: List<Text> = [
+  "1: J5HJ NK62 J824 YXW1 XRAX 5FNP",
+  "2: R9XT DXN0 QXT3 XQ0Y 0H4P 5D40",
+  "3: K31K 64YT",
+  "4: HA02 K0CM YMFD 0MFW G0KM C8DJ",
+  "5: 4Y12 0502 1RN6 9PP9",
+]
+
+// It has lines 1 to 3, of which only the first is confirmed, and a movement of each kind since.
+const first_backup = """
+  cGFwZXJzdG9jayAxCsH8HYXXNxs8mUHYx3LogysImUFiwxlbUYH2CaIC3zCqxERyaWNlFEjhurnMgHfDoABYIOCG
+  A+kSKo9IEUFT2eYalznTR21iuovrPDPIdbZFsvzFpALfMJvqRHJpY2XBw+gDSOG6ucyAd8OgwclcBURzYWx0wCPB
+  RHNhbHTBXKQCgfYJowLfMKrERHJpY2URSOG6ucyAd8OgBURzYWx0AqMCpzR2a1gYEQUQERQSBgIRCAIEHBsaARsX
+  ChsFDhQVAVgYFwkbGAwbFAAWGxgDGxYAHAAQBBUFDAQAAkgSAwESBgQcGANCAgNKIm2XbdUTyE4ofhhkcXcPdEt7
+  74pa9sxRFGVHaaty3A==
+  """
+
+// This restore has accepted line 1.
+const first_restore = """
+  cGFwZXJzdG9jayAxCsHuTIIc1QTvhdc3GzyZQdjHcuiDKwiZQWLDAIH2CWBYIAAAAAAAAAAAAAAAAAAAAAAAAAAA
+  AAAAAAAAAAAAAAAAYIH2CWBgQKECpzR2a1gYEQUQERQSBgIRCAIEHBsaARsXChsFDhQVAUpefie8PPrlvhDBWZez
+  1piKVC0B8EzFTKG9PvPAhkZz
+  """
+
+const last_stock = "rice          18\nsalt           2\ntomato paste   0\nẹ̀wà            5\n"
+
+fn write_sample(path: Str, sample: Str) {
+  write_file(path, codec.from_base64(sample.replace("\n", "")) else panic("it's base64"))
+}
+
+test "a backup from the first version still restores" with scenarios {
+  on_new_computer(() => {
+    write_sample("old.backup", first_backup)
+    expect run("restore old.backup").contains("from line 2.")
+    _ = run("replay", first_notebook[1..].join("\n"))
+    run_all(["finish 5"])
+    expect run("stock") == last_stock
+  })
+}
+
+test "a working file from the first version still has all that isn't on paper" with scenarios {
+  on_new_computer(() => {
+    write_sample(shop.working_file, first_backup)
+    expect run("status")
+      == "Lines to copy and confirm: 2\nMovements since the last closing: 4\n"
+        + "  out 3 rice\n  count 5 ẹ̀wà\n  new salt\n  in 2 salt\n"
+  })
+}
+
+test "a restore that the first version began still carries on" with scenarios {
+  on_new_computer(() => {
+    write_sample(shop.working_file, first_restore)
+    _ = run("replay", first_notebook[1..].join("\n"))
+    run_all(["finish 5"])
+    expect run("stock") == last_stock
+  })
 }
