@@ -199,6 +199,30 @@ test "the same line typed in two windows at once counts once" with scenarios {
   })
 }
 
+test "a line that's accepted while another window is at work is kept" with scenarios {
+  after_the_loss((backup, notebook) => {
+    run_all(["restore {backup}"])
+    _ = run("replay", notebook[2..4].join("\n"))
+    (other, input) = each(("replay", notebook[3][..]), ("finish 4", ""))
+    check_concurrent(
+      other,
+      "replay",
+      reads: ["status", "stock"],
+      first_input: input,
+      second_input: notebook[4],
+    )
+  })
+}
+
+test "a sale made while the file is being replaced is refused, or is in the copy" with scenarios {
+  in_stocked_shop(() => check_concurrent("restore --replace", "out 3 rice"))
+}
+
+test "starting and restoring at once don't replace each other's file" with scenarios {
+  (first, second) = each(("start", "restore"), ("restore", "start"))
+  shop.on_new_computer(() => check_concurrent(first, second, reads: ["status"]))
+}
+
 test "a likely slip is pointed out, but only counts once she has typed the right line"
     with scenarios {
   after_the_loss((backup, notebook) => {
