@@ -117,6 +117,15 @@ test "whatever fails, a line is confirmed or still waits" with scenarios {
   })
 }
 
+test "a closing has the date where the shop is" with scenarios {
+  // The clock starts at 09:00 UTC on 1 March.
+  (zone, date) = each(("WAT-1", "2027-03-01"), ("HST10", "2027-02-28"))
+  scenarios.run(main.main, autostart: false, settings: ["HOME=home", "TZ={zone}"], () => {
+    run_all(["start", "new rice", "close"])
+    expect run("check {shop.back_up()}").ends_with("closed on {date}.\n")
+  })
+}
+
 test "an unknown time zone is a bad setting" with scenarios {
   scenarios.run(main.main, autostart: false, settings: ["HOME=home", "TZ=Nowhere"], () => {
     run_all(["start", "new rice"])

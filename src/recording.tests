@@ -21,6 +21,8 @@ test "a command that's refused changes nothing" with scenarios {
     expect run_command("start")
       == refusal("There is already a storeroom here. `restore --replace` would set it aside.")
     expect run_command("in 1 rise").exit_code == 1
+    expect run_command("new ' '")
+      == refusal("An item's name can't be blank, or have control characters.")
     for bad in ["in 0 rice", "out -1 rice", "count -1 rice", "in 1.5 rice", "in 1"] {
       expect run_command(bad).exit_code == 2
     }
@@ -46,6 +48,15 @@ test "a damaged file is neither used nor overwritten" with scenarios {
     expect outcome.exit_code == 3 and outcome.stderr.contains("The working file is damaged.")
     expect run_command("start").exit_code == 1
     expect read_file_bytes(working_file) == file
+  })
+}
+
+test "a movement that can't be saved is reported as disk trouble" with scenarios {
+  in_stocked_shop(() => {
+    scenarios.set_disk_fault(:full)
+    outcome = run_command("out 3 rice")
+    expect outcome.exit_code == 3 and outcome.stdout.is_empty()
+    expect outcome.stderr.contains("This may not have been saved")
   })
 }
 

@@ -62,6 +62,8 @@ test "a mistake is flagged, and the backup's stock is untouched" with scenarios 
       (notebook[3], "Line 3 is missing: that was line 4."),
       ("{notebook[2]}\n{notebook[4]}", "Line 4 is missing: that was line 5."),
       ("{notebook[2]}\n{miscopied(notebook[3], 9)}", "Line 4 fails its check."),
+      ("{notebook[2][..3]}?{notebook[2][4..]}", "Most likely part of it can't be read."),
+      ("{notebook[2][..3]}???{notebook[2][6..]}", "no single slip explains it"),
       (miscopied(notebook[1], 9), "There is already a different line 2."),
     )
     outcome = run_command("replay", input: input)
@@ -69,6 +71,21 @@ test "a mistake is flagged, and the backup's stock is untouched" with scenarios 
 
     expect run("finish 2").contains("the backup's later movements")
     expect run("stock") == "palm oil   8\nrice      17\n"
+  })
+}
+
+test "an entry whose lines disagree is flagged, and can be typed again" with scenarios {
+  after_the_loss((_, notebook) => {
+    run_all(["start", "new yams", "new palm oil", "in 20 yams", "in 8 palm oil"])
+    other_notebook = close_day()
+    run_all(["restore --replace"])
+
+    outcome = run_command("replay", input: "{notebook[0]}\n{other_notebook[1]}\n{notebook[0]}")
+    expect outcome.exit_code == 1 and outcome.stdout.ends_with("Type it again from line 1.\n")
+
+    _ = run("replay", notebook[..2].join("\n"))
+    run_all(["finish 2"])
+    expect run("stock") == monday_stock
   })
 }
 
@@ -103,7 +120,9 @@ test "lines that a backup hadn't seen confirmed are asked for, or stay to be cop
 
     copied = each(0..=2)
     _ = run("replay", monday[..copied].join("\n"))
-    expect run("finish {copied}").contains("never confirmed") == (copied < 2)
+    said = run("finish {copied}")
+    expect said.contains("never confirmed") == (copied < 2)
+    expect said.ends_with("If the notebook has any lines after 2, cross them out.\n")
     expect run("stock") == monday_stock and close_day() == monday[copied..]
   })
 }
