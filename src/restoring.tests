@@ -140,6 +140,37 @@ test "a restore carries on from its last line after a power cut" with scenarios 
   })
 }
 
+// The computer is lost while she copies Tuesday's lines 3 and 4, just after a backup. She restores
+// without that backup, and crosses out line 3. Wednesday is the new line 3, and then the working
+// file is lost again.
+fn after_two_losses(scene: fn(Str, [Text])) {
+  in_stocked_shop(() => {
+    var notebook = List<Text>()
+    copy_day(edit notebook)
+    run_all(["out 5 rice", "new ẹ̀wà", "in 30 ẹ̀wà"])
+    _ = run_command("confirm", input: close_day()[0])
+    backup = back_up()
+
+    remove_file(working_file)
+    run_all(["restore"])
+    _ = run("replay", notebook.join("\n"))
+    run_all(["finish 2", "out 10 rice"])
+    copy_day(edit notebook)
+
+    expect notebook.size == 3
+    remove_file(working_file)
+    scene(backup, notebook)
+  })
+}
+
+test "a backup with a line that was crossed out isn't taken for the notebook's stock"
+    with scenarios {
+  after_two_losses((backup, _) => {
+    expect run("restore {backup}").contains("from line 4.")
+    expect run_command("finish 3").exit_code == 1
+  })
+}
+
 // Replaces the working file, and returns the path of the copy that was kept.
 fn set_aside(backup: Str = "") -> Text {
   said = run("restore {backup} --replace").lines()[0]
