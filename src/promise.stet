@@ -35,6 +35,23 @@ pub fn restore(backup: Storeroom, lost: Storeroom, first_tries: [Typed]) -> Stor
   rebuild.finish(lost.lines.size)
 }
 
+// Restores from any backup at all, even one that doesn't belong with this notebook. She types any
+// of the notebook's lines, or none of them, and then gives the number of its last one.
+pub fn restore_from_any(backup: Storeroom, notebook: [Line], picked: [Int]) -> Storeroom? {
+  proved require every at, line in notebook { line.number == at + 1 }
+
+  // She never carries on with a storeroom whose line of that number is a different one.
+  claim if result is some(restored) and notebook.last() is some(last) { restored.lines.has(last) }
+
+  var rebuild = Rebuild(backup)
+  for at in picked {
+    line = notebook.get(at) else continue
+    _ = rebuild.accept(as_typed(line)) catch _ { continue }
+  }
+
+  rebuild.finish(notebook.size)
+}
+
 fn as_typed(line: Line) -> Typed {
   claim result.number == line.number and result.line() == line
 
