@@ -8,7 +8,7 @@
   would be a little shorter, but she may already have copied the first lines, and her notebook would
   then have two versions of them.
 - **How can a missing last day be flagged?** Nothing that follows it can show the gap. So a restore
-  only ends when she gives the number of the last line in her notebook.
+  only ends when she gives the number of the last line in her notebook, and has typed that line.
 
 ## Rules that must always hold
 1. A movement that the recorder says it saved is still there after a crash or a power cut, even if

@@ -35,10 +35,14 @@ type Command =
   | check(backup: cli.File)                 // say whether a backup is sound
   | restore(backup: cli.File?, Restore)     // begin a restore, from a backup or from line 1
   | replay                                  // type the notebook's lines into the restore
-  | finish(last_line: LastLine)             // end the restore at the notebook's last line
+  | finish(last_line: LastLine, Finish)     // end the restore at the notebook's last line
 
 data Restore {
   replace: Bool,  // set aside the working file that's there
+}
+
+data Finish {
+  without_notebook: Bool,  // trust the backup, though its last line can't be typed
 }
 
 type LastLine = Int where it >= 0
@@ -74,7 +78,7 @@ fn run(options: Options) {
     :check(backup) => backups.check(backup.path())
     :restore(backup, how) => restoring.begin(folder, backup?.path(), how.replace)
     :replay => restoring.replay(folder)
-    :finish(last_line) => restoring.finish(folder, last_line)
+    :finish(last_line, how) => restoring.finish(folder, last_line, not how.without_notebook)
   }
 }
 

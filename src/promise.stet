@@ -32,6 +32,11 @@ pub fn restore(backup: Storeroom, lost: Storeroom, first_tries: [Typed]) -> Stor
     type_in(edit rebuild, as_typed(lost.lines[number - 1]), backup, lost)
   }
 
+  // If the backup already had every line, she's asked for the last of them.
+  if rebuild.last_typed < lost.lines.size {
+    type_in(edit rebuild, as_typed(lost.lines[lost.lines.size - 1]), backup, lost)
+  }
+
   rebuild.finish(lost.lines.size)
 }
 
@@ -45,6 +50,11 @@ pub fn restore_from_any(backup: Storeroom, notebook: [Line], picked: [Int]) -> S
 
   var rebuild = Rebuild(backup)
   for at in picked {
+    invariant rebuild.last_typed <= rebuild.storeroom.lines.size
+    invariant if rebuild.last_typed > 0 {
+      notebook.get(rebuild.last_typed - 1) == rebuild.storeroom.lines[rebuild.last_typed - 1]
+    }
+
     line = notebook.get(at) else continue
     _ = rebuild.accept(as_typed(line)) catch _ { continue }
   }
@@ -74,6 +84,7 @@ spec fn is_under_way(rebuild: Rebuild, backup: Storeroom, lost: Storeroom) -> Bo
       or (entries.line_count(rebuild.unfinished[0]) is some(count)
         and rebuild.unfinished.size < count))
     and room.lines.size >= backup.lines.size
+    and 0 <= rebuild.last_typed <= room.lines.size
     and room.stock
       == if room.lines.size == backup.lines.size { backup.stock } else { room.closing.stock }
 }
@@ -85,7 +96,9 @@ fn type_in(edit rebuild: Rebuild, typed: Typed, backup: Storeroom, lost: Storero
   claim if typed.number <= (old rebuild).next_number()
       and typed.line() is some(line)
       and lost.lines.has(line) {
-    typed.number < rebuild.next_number() and not rebuild.storeroom.waiting.has(typed.number)
+    typed.number < rebuild.next_number()
+      and not rebuild.storeroom.waiting.has(typed.number)
+      and (typed.number > rebuild.storeroom.lines.size or typed.number <= rebuild.last_typed)
   }
 
   _ = rebuild.accept(typed) catch _ { return }

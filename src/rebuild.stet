@@ -7,6 +7,7 @@ import ./storeroom { Mismatch, Storeroom }
 pub type Rebuild {
   pub readonly storeroom: Storeroom,
   pub readonly unfinished: List<Line>,  // the start of an entry, which hasn't touched the stock yet
+  pub readonly last_typed: Int = 0,     // the last of the storeroom's lines that she has typed
 }
   claim every at, line in @unfinished {
     line.number == @storeroom.lines.size + 1 + at and line.passes(@storeroom.closing.chain)
@@ -23,7 +24,7 @@ pub type Progress =
 pub type Fault = skips_ahead | differs_from(Line) | fails_check
 
 pub fn Rebuild.new(take backup: Storeroom) -> Rebuild {
-  claim result.storeroom == backup and result.unfinished.is_empty()
+  claim result.storeroom == backup and result.unfinished.is_empty() and result.last_typed == 0
 
   Rebuild { storeroom: backup, unfinished: [] }
 }
@@ -98,6 +99,14 @@ pub fn Rebuild.accept(edit self, typed: Typed) -> Progress {
     }
   }
 
+  // Only typing one of the storeroom's lines, exactly, counts as having typed it.
+  claim if succeeds and typed.number <= @storeroom.lines.size {
+    typed.line() == @storeroom.lines[typed.number - 1]
+      and @last_typed == max(old @last_typed, typed.number)
+  } else {
+    @last_typed == old @last_typed
+  }
+
   // Nothing else changes until an entry is applied.
   claim (succeeds and result is :entry_applied)
     or (@storeroom.lines == old @storeroom.lines
@@ -122,6 +131,7 @@ pub fn Rebuild.accept(edit self, typed: Typed) -> Progress {
       fail Fault.differs_from(line)
     }
 
+    @last_typed = max(@last_typed, typed.number)
     return :already_known
   }
 
@@ -139,16 +149,24 @@ pub fn Rebuild.accept(edit self, typed: Typed) -> Progress {
   }
 
   entry = replace(edit @unfinished, [])
-  if @storeroom.catch_up(entry) { :entry_applied } else { :entry_dropped }
+  if not @storeroom.catch_up(entry) { return :entry_dropped }
+  @last_typed = max(@last_typed, typed.number)
+  :entry_applied
 }
 
 // Nothing after a missing last entry can show that it's missing, so she has to say where the
-// notebook ends. Returns none unless that's where the rebuilt storeroom ends too.
-pub fn Rebuild.finish(self, last_in_notebook: Int) -> Storeroom? {
-  claim (result is not none) == (last_in_notebook == @storeroom.last_confirmed())
+// notebook ends. Returns none unless that's where the rebuilt storeroom ends too. Numbers are
+// used again after lines are given up, so she has to have typed that line as well, if she can.
+pub fn Rebuild.finish(self, last_in_notebook: Int, has_notebook: Bool = true) -> Storeroom? {
+  claim (result is not none)
+    == (last_in_notebook == @storeroom.last_confirmed()
+      and (last_in_notebook == @last_typed or not has_notebook))
+
   claim if result is some(restored) {
     restored == @storeroom and last_in_notebook <= restored.lines.size
   }
 
-  if last_in_notebook == @storeroom.last_confirmed() { @storeroom } else { none }
+  if last_in_notebook != @storeroom.last_confirmed() { return none }
+  if has_notebook and last_in_notebook != @last_typed { return none }
+  @storeroom
 }

@@ -130,7 +130,8 @@ test "every backup, with the lines that follow it, gives back every quantity" (s
   notebook.extend(room.lines_to_copy())
   for backup in backups {
     var rebuild = Rebuild(backup)
-    for line in notebook[rebuild.number_to_ask_for() - 1..] { _ = rebuild.accept(typed(line)) }
+    first = min(rebuild.number_to_ask_for(), notebook.size)  // The last line is always typed.
+    for line in notebook[first - 1..] { _ = rebuild.accept(typed(line)) }
 
     restored = rebuild.finish(notebook.size) else panic("the notebook ends there")
     expect restored.stock.items.map(item => (item.name, Int(item.quantity)))

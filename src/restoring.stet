@@ -87,9 +87,9 @@ fn explain(fault: Fault, typed: Typed, rebuild: Rebuild) -> Text {
   }
 }
 
-pub fn finish(folder: Path, last: Int) {
+pub fn finish(folder: Path, last: Int, has_notebook: Bool) {
   restored = disk.finish_rebuild(folder, rebuild => {
-    rebuild.finish(last) else fail error.other(why_not_finished(rebuild, last))
+    rebuild.finish(last, has_notebook) else fail error.other(why_not_finished(rebuild, last))
   })
 
   Console.print("Restored. The storeroom has {backups.describe(restored)}.")
@@ -113,6 +113,10 @@ fn why_not_finished(rebuild: Rebuild, last: Int) -> LogLine {
   reached = rebuild.storeroom.last_confirmed()
   if last < reached {
     return "The notebook should go on to line {reached}, at least."
+  }
+
+  if last == reached {
+    return "Type line {last} into `replay`, to check the backup against it. If it's lost, add --without-notebook."
   }
 
   missing = rebuild.number_to_ask_for()

@@ -69,6 +69,7 @@ test "a mistake is flagged, and the backup's stock is untouched" with scenarios 
     outcome = run_command("replay", input: input)
     expect outcome.exit_code == 1 and outcome.stdout.contains(complaint)
 
+    _ = run("replay", notebook[1])
     expect run("finish 2").contains("the backup's later movements")
     expect run("stock") == "palm oil   8\nrice      17\n"
   })
@@ -165,9 +166,31 @@ fn after_two_losses(scene: fn(Str, [Text])) {
 
 test "a backup with a line that was crossed out isn't taken for the notebook's stock"
     with scenarios {
-  after_two_losses((backup, _) => {
+  after_two_losses((backup, notebook) => {
     expect run("restore {backup}").contains("from line 4.")
     expect run_command("finish 3").exit_code == 1
+
+    _ = run("replay", notebook[..2].join("\n"))
+    expect run_command("replay", input: notebook[2]).stdout.contains("already a different line 3.")
+    expect run_command("finish 3").exit_code == 1
+  })
+}
+
+test "a backup that no line follows needs its last line, unless the notebook is lost"
+    with scenarios {
+  after_the_loss((backup, notebook) => {
+    run_all(["restore {backup}"])
+    expect run_command("finish 2").stderr.contains("Type line 2 into `replay`")
+    expect run_command("finish {each(1, 3)} --without-notebook").exit_code == 1
+
+    if each(true, false) {
+      _ = run("replay", notebook[1])
+      run_all(["finish 2"])
+    } else {
+      run_all(["finish 2 --without-notebook"])
+    }
+
+    expect run("stock") == "palm oil   8\nrice      17\n"
   })
 }
 
