@@ -176,6 +176,27 @@ test "a backup with a line that was crossed out isn't taken for the notebook's s
   })
 }
 
+// Types the whole notebook. If that's flagged, she starts again in the way that she's told to.
+fn restore_as_told(backup: Str, notebook: [Text]) {
+  run_all(["restore {backup} --replace"])
+  outcome = run_command("replay", input: notebook.join("\n"))
+  if outcome.exit_code != 0 {
+    advice = outcome.stdout.split('`').first_where(part => part.starts_with("restore BACKUP"))
+      else panic("she's told how to go on")
+    run_all([advice.replace("BACKUP", backup)])
+    _ = run("replay", notebook.join("\n"))
+  }
+
+  run_all(["finish {notebook.size}"])
+}
+
+test "a backup with a line that was crossed out still restores the notebook" with scenarios {
+  after_two_losses((backup, notebook) => {
+    restore_as_told(backup, notebook)
+    expect run("stock") == "palm oil   8\nrice      10\n"
+  })
+}
+
 test "a backup that no line follows needs its last line, unless the notebook is lost"
     with scenarios {
   after_the_loss((backup, notebook) => {
