@@ -197,6 +197,45 @@ test "a backup with a line that was crossed out still restores the notebook" wit
   })
 }
 
+type LineCount = Int where 0 <= it <= 3
+data Day { has_new_item: Bool, lines_copied: LineCount, is_computer_lost: Bool }
+type History = List<Day> where 1 <= it.size <= 4
+
+// Restores from the notebook alone, and crosses out any entry that was only partly copied.
+fn recover(edit notebook: List<Text>) {
+  remove_file(working_file)
+  run_all(["restore"])
+  _ = run("replay", notebook.join("\n"))
+  while run_command("finish {notebook.size}").exit_code != 0 {
+    _ = notebook.pop() else panic("a blank notebook can be restored")
+  }
+}
+
+test "whatever was lost and given up before, every backup restores the notebook" (history: History)
+    with scenarios {
+  in_stocked_shop(() => {
+    var notebook = List<Text>(), backups = List<Text>()
+    copy_day(edit notebook)
+    for at, day in history {
+      run_all([if day.has_new_item { "new tomato paste {at}" } else { "out {at + 1} rice" }])
+      backups.push(back_up())
+      copied = copy close_day().first_items(day.lines_copied)
+      _ = run_command("confirm", input: copied.join("\n"))
+      notebook.extend(copied)
+      backups.push(back_up())
+      if day.is_computer_lost { recover(edit notebook) }
+    }
+
+    run_all(["out 1 palm oil"])
+    copy_day(edit notebook)
+    on_paper = run("stock")
+    for backup in backups {
+      restore_as_told(backup, notebook)
+      expect run("stock") == on_paper and close_day().is_empty()
+    }
+  })
+}
+
 test "a backup that no line follows needs its last line, unless the notebook is lost"
     with scenarios {
   after_the_loss((backup, notebook) => {
