@@ -34,8 +34,8 @@
 - After a run that was interrupted, a movement that `status` shows is safe from a power cut.
 - Nothing can be recorded, closed or backed up until a restore is finished.
 - If a line is lost for good and no backup has it, she can finish at the end of the entry before it.
-  The later lines have to be crossed out, since their numbers are used again, and backups that have
-  them no longer belong with the notebook.
+  The later lines have to be crossed out, since their numbers are used again.
+- `restore --up-to` also leaves out the backup's movements since its last closing.
 - A backup has the movements since its last closing. A restore keeps them only if no entry follows.
 - A backup never replaces a different one, and its folder has to exist already. There's a warning if
   it's on the same disk as the working file.

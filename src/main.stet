@@ -38,7 +38,8 @@ type Command =
   | finish(last_line: LastLine, Finish)     // end the restore at the notebook's last line
 
 data Restore {
-  replace: Bool,  // set aside the working file that's there
+  replace: Bool,     // set aside the working file that's there
+  up_to: LastLine?,  // leave out all that the backup has after line N
 }
 
 data Finish {
@@ -50,6 +51,7 @@ type Words = List<Text> where it.size > 0
 
 Options is cli.Cli { folder as "--folder DIR", command as "COMMAND" }
 Command is cli.Cli { came_in as "in" }
+Restore is cli.Cli { up_to as "--up-to N" }
 
 const refused: u8 = 1
 const bad_setting: u8 = 2
@@ -76,7 +78,7 @@ fn run(options: Options) {
     :confirm => copying.confirm(folder)
     :backup(dir) => backups.make(folder, dir.path())
     :check(backup) => backups.check(backup.path())
-    :restore(backup, how) => restoring.begin(folder, backup?.path(), how.replace)
+    :restore(backup, how) => restoring.begin(folder, backup?.path(), how.up_to, how.replace)
     :replay => restoring.replay(folder)
     :finish(last_line, how) => restoring.finish(folder, last_line, not how.without_notebook)
   }

@@ -90,6 +90,17 @@ test "a backup's movements aren't kept once they've been canceled out" {
   expect rebuild.storeroom.stock.quantity("palm oil") == 0
 }
 
+test "a backup is cut back to the end of an entry, and keeps the lines that wait" {
+  var room = two_days()
+  room.confirm(typed(room.lines[1]))
+  room.move("rice 50kg", :came_in(5))
+
+  (last, kept, rice) = each((0, 0, none), (2, 0, none), (3, 3, some(20)), (4, 4, 17), (9, 4, 17))
+  earlier = room.up_to(last)
+  expect earlier.lines == room.lines[..kept] and earlier.stock.quantity("rice 50kg") == rice
+  expect earlier.waiting == room.waiting.filter(number => number <= kept)
+}
+
 table Good | label: Name {
   rice     | "rice 50kg"
   beans    | "ẹ̀wà"

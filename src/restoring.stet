@@ -9,14 +9,16 @@ import ./rebuild { Fault, Progress, Rebuild }
 import ./slips
 import ./storeroom { Storeroom }
 
-pub fn begin(folder: Path, backup: Path?, may_replace: Bool) {
-  rebuild = Rebuild(if backup is some(file) { disk.read_backup(file) } else { Storeroom.new() })
+pub fn begin(folder: Path, backup: Path?, up_to: Int?, may_replace: Bool) {
+  whole = if backup is some(file) { disk.read_backup(file) } else { Storeroom.new() }
+  rebuild = Rebuild(if up_to is some(last) { whole.up_to(last) } else { whole })
   if disk.begin_rebuild(folder, rebuild, may_replace) is some(name) {
     Console.print("The old working file is kept in its folder, as {name}.")
   }
 
   if backup is not none {
-    Console.print("The backup has {backups.describe(rebuild.storeroom)}.")
+    part = if up_to is none { "backup" } else { "part of the backup that's used" }
+    Console.print("The {part} has {backups.describe(rebuild.storeroom)}.")
   }
 
   Console.print(next_steps(rebuild))
@@ -80,11 +82,21 @@ fn explain(fault: Fault, typed: Typed, rebuild: Rebuild) -> Text {
     :skips_ahead => "Line {rebuild.next_number()} is missing: that was line {typed.number}."
     :differs_from(line) =>
       "There is already a different line {line.number}. If it's no slip, the backup or the line is "
-        + "from another notebook.\n{slips.point_out(line, typed)}"
+        + "from another notebook.\n{slips.point_out(line, typed)}\n"
+        + "Or an earlier restore gave up the line that's shown. If so, begin again with "
+        + "`restore BACKUP --replace --up-to {line.number - 1}`."
     :fails_check =>
       "Line {typed.number} fails its check, and no single slip explains it. Compare every "
         + "character, and make sure that it's the right line of the right notebook."
+        + how_to_check_backup(rebuild)
   }
+}
+
+// Every new line fails its check if the backup has lines that aren't the notebook's.
+fn how_to_check_backup(rebuild: Rebuild) -> Text {
+  last = rebuild.storeroom.lines.size
+  if rebuild.last_typed == last { return "" }
+  "\nIf it is, type line {last}, to check the backup against it."
 }
 
 pub fn finish(folder: Path, last: Int, has_notebook: Bool) {
@@ -111,6 +123,10 @@ pub fn finish(folder: Path, last: Int, has_notebook: Bool) {
 
 fn why_not_finished(rebuild: Rebuild, last: Int) -> LogLine {
   reached = rebuild.storeroom.last_confirmed()
+  if rebuild.last_typed < last < reached {
+    return "The backup goes on to line {reached}. Type line {last} into `replay`, to check the backup against it."
+  }
+
   if last < reached {
     return "The notebook should go on to line {reached}, at least."
   }

@@ -197,6 +197,27 @@ test "a backup with a line that was crossed out still restores the notebook" wit
   })
 }
 
+test "a line that can't follow the backup leads her to the line that differs" with scenarios {
+  after_two_losses((backup, notebook) => {
+    var longer = copy notebook
+    restore_as_told(backup, longer)
+    run_all(["out 1 rice"])
+    copy_day(edit longer)
+    run_all(["out 2 rice"])
+    copy_day(edit longer)
+
+    run_all(["restore {backup} --replace"])
+    expect run_command("replay", input: longer[4]).stdout.contains("If it is, type line 4,")
+    expect run_command("replay", input: longer[3]).stdout.contains("--replace --up-to 3`")
+
+    // Line 3 is only the start of one of the backup's entries.
+    expect run("restore {backup} --replace --up-to 3").contains("from line 3.")
+    _ = run("replay", longer[2..].join("\n"))
+    run_all(["finish 5"])
+    expect run("stock") == "palm oil  8\nrice      7\n"
+  })
+}
+
 type LineCount = Int where 0 <= it <= 3
 data Day { has_new_item: Bool, lines_copied: LineCount, is_computer_lost: Bool }
 type History = List<Day> where 1 <= it.size <= 4
@@ -241,6 +262,7 @@ test "a backup that no line follows needs its last line, unless the notebook is 
   after_the_loss((backup, notebook) => {
     run_all(["restore {backup}"])
     expect run_command("finish 2").stderr.contains("Type line 2 into `replay`")
+    expect run_command("finish 1").stderr.contains("goes on to line 2. Type line 1 into `replay`")
     expect run_command("finish {each(1, 3)} --without-notebook").exit_code == 1
 
     if each(true, false) {

@@ -164,9 +164,56 @@ pub fn Storeroom.catch_up(edit self, entry: [Line]) -> Bool {
     self == old self
   }
 
+  claim if result and entry.first() is some(first) and entries.line_count(first) == entry.size {
+    @follows(old self)
+  }
+
   @closing = @closing.read_entry(entry) else return false
   @stock = @closing.stock
   @movements.clear()
   @lines.extend(entry)
   true
+}
+
+// Returns the storeroom as it was at the last closing that ends by line `last`. That makes a backup
+// good again after its later lines were given up, and their numbers were used for others.
+pub fn Storeroom.up_to(self, last: Int) -> Storeroom {
+  require last >= 0
+  claim result.lines.is_prefix_of(@lines.first_items(last)) and result.follows(Storeroom.new())
+  claim result.movements.is_empty()
+  claim result.waiting == @waiting.filter(number => number <= result.lines.size)
+
+  // No entry that ends by that line is left out.
+  claim if @lines.get(result.lines.size) is some(next) {
+    entries.line_count(next) is some(count) and result.lines.size + count > last
+  }
+
+  var earlier = Storeroom.new()
+  while earlier.lines.size < @lines.size {
+    invariant earlier.lines.is_prefix_of(@lines.first_items(last))
+    invariant earlier.follows(Storeroom.new()) and earlier.movements.is_empty()
+
+    rest = @lines[earlier.lines.size..]
+    count = entries.line_count(rest[0]) else panic("a storeroom's lines are whole entries")
+    if count > last - earlier.lines.size { break }
+    spec before = earlier
+    if not earlier.catch_up(rest[..count]) { panic("a storeroom's entries are sound") }
+    proof backups_stay_good(Storeroom.new(), before, earlier)
+  }
+
+  earlier.waiting = @waiting.filter(number => number <= earlier.lines.size)
+  earlier
+}
+
+// So it's a good backup of any storeroom whose lines begin in the same way.
+pub proof fn shared_lines_are_enough(earlier: Storeroom, other: Storeroom) {
+  require earlier.follows(Storeroom.new()) and other.follows(Storeroom.new())
+  require earlier.lines.is_prefix_of(other.lines)
+  claim other.follows(earlier)
+
+  entries.reading_carries_on(
+    Storeroom.new().closing,
+    earlier.lines,
+    other.lines[earlier.lines.size..],
+  )
 }
