@@ -1,3 +1,4 @@
+import file_details
 import server/scenarios {
   check_all_or_nothing, check_concurrent, read_file_bytes, remove_file, run_command, start_command,
   write_file,
@@ -294,6 +295,25 @@ test "a working file is only replaced on request, and is kept" with scenarios {
     expect read_file_bytes(working_file) == before
 
     expect read_file_bytes(set_aside(backup)) == before
+  })
+}
+
+fn make_unreadable() {
+  scenarios.main_host().edit_disk((edit disk) => {
+    with Fs, Disk, FileInfo, FileControl = edit disk { file_details.chmod(working_file, 0) }
+  })
+}
+
+test "a working file that can't be read doesn't stop a restore, and is kept" with scenarios {
+  in_stocked_shop(() => {
+    backup = back_up()
+    before = read_file_bytes(working_file)
+    make_unreadable()
+    expect run_command("stock").exit_code == 3
+    expect run_command("restore {backup}").exit_code == 1
+
+    kept = set_aside(backup)
+    expect read_file_bytes(kept) == before
   })
 }
 
