@@ -144,6 +144,11 @@ pub fn begin_rebuild(folder: Path, rebuild: Rebuild, may_replace: Bool) -> Text?
       })
   }
 
+  // Whatever state that file is in, only trouble with its folder can stop her from replacing it.
+  claim if fails and may_replace {
+    io.make_folders failed or lock failed or io.exists failed or io.save failed
+  }
+
   io.make_folders(folder)
   _lock = lock(folder)
   var kept_as: Text? = none
