@@ -134,19 +134,47 @@ pub fn change<E>(folder: Path, apply: fn(edit Storeroom) fails E) -> Storeroom {
   storeroom
 }
 
-// If this replaces a working file, sound or damaged, it returns the name of the copy that it kept.
+// Keeps the working file under another name, which it returns.
+fn set_aside(folder: Path) -> Text {
+  replaced = io.read(working_file(folder)) catch _ { return move_aside(folder) }
+  name = "set-aside-{fingerprint(replaced)}"
+  io.save("{folder}/{name}", replaced)
+  name
+}
+
+// A file that can't be read can't be copied, but someone may still be able to recover it.
+fn move_aside(folder: Path) -> Text {
+  var number = 1
+  while io.exists("{folder}/set-aside-unread-{number}") { number += 1 }
+  name = "set-aside-unread-{number}"
+
+  // Only the folder is synced, since syncing such a file may fail too.
+  io.rename_new(working_file(folder), "{folder}/{name}", durable: false)
+  make_lasting(folder)
+  name
+}
+
+// If this replaces a working file, sound or damaged, it returns the name that it's kept under.
 pub fn begin_rebuild(folder: Path, rebuild: Rebuild, may_replace: Bool) -> Text? {
-  // A working file is only replaced on request, and once a copy of it has been saved.
+  // A working file is only replaced on request, and once it has been copied or moved for good.
   claim before save(_, _) {
     last io.exists(working_file(folder)) returned false
       or (may_replace and any io.read(_, _) returned had {
         any io.save(_, kept, _) returned _ { kept == had }
       })
+      or (may_replace
+        and any io.rename_new(moved, _, _) returned _ { moved == working_file(folder) }
+        and after io.rename_new(_, _, _) returned _ { io.sync(path: folder) returned _ })
   }
 
-  // Whatever state that file is in, only trouble with its folder can stop her from replacing it.
+  // What's in that file, and whether it can be read, never stop her from replacing it.
   claim if fails and may_replace {
-    io.make_folders failed or lock failed or io.exists failed or io.save failed
+    io.make_folders failed
+      or lock failed
+      or io.exists failed
+      or io.save failed
+      or io.rename_new failed
+      or io.sync failed
   }
 
   io.make_folders(folder)
@@ -154,10 +182,7 @@ pub fn begin_rebuild(folder: Path, rebuild: Rebuild, may_replace: Bool) -> Text?
   var kept_as: Text? = none
   if io.exists(working_file(folder)) {
     if not may_replace { fail Trouble.already_started }
-    replaced = io.read(working_file(folder))
-    name = "set-aside-{fingerprint(replaced)}"
-    io.save("{folder}/{name}", replaced)
-    kept_as = name
+    kept_as = set_aside(folder)
   }
 
   save(folder, :restoring(rebuild))

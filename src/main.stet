@@ -11,8 +11,18 @@ import ./recording
 import ./restoring
 import ./stock { Amount, Quantity }
 
-// Files are only ever written whole and synced, and none is renamed or removed.
-claim never uses files except [files.read, io.save, io.sync, io.lock, io.make_folders]
+// Files are only ever written whole and synced, and none is removed. A rename never replaces one,
+// and is only for setting a working file aside.
+claim never uses files except [
+  files.read,
+  io.save,
+  io.sync,
+  io.lock,
+  io.make_folders,
+  io.rename_new,
+]
+
+claim never uses io.rename_new except [disk.begin_rebuild]
 claim before io.save(_, _, is_durable) { is_durable }
 
 // Records a storeroom's stock, and backs it up as short lines to copy into a notebook.

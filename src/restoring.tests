@@ -304,6 +304,11 @@ fn make_unreadable() {
   })
 }
 
+fn damage(is_readable: Bool) {
+  write_file(working_file, "damaged")
+  if not is_readable { make_unreadable() }
+}
+
 test "a working file that can't be read doesn't stop a restore, and is kept" with scenarios {
   in_stocked_shop(() => {
     backup = back_up()
@@ -313,7 +318,11 @@ test "a working file that can't be read doesn't stop a restore, and is kept" wit
     expect run_command("restore {backup}").exit_code == 1
 
     kept = set_aside(backup)
-    expect read_file_bytes(kept) == before
+    run_all(["finish 0"])
+    expect run("stock") == monday_stock
+
+    damage(is_readable: false)
+    expect scenarios.read_file(set_aside(backup)) == "damaged" and read_file_bytes(kept) == before
   })
 }
 
@@ -335,14 +344,16 @@ test "every file that was set aside is still there after later restores" with sc
 
 test "whatever fails, a replaced file is in its place or set aside" with scenarios {
   in_stocked_shop(() => {
-    write_file(working_file, "damaged")
+    is_readable = each(true, false)
+    damage(is_readable)
     kept = set_aside()
     remove_file(kept)
-    write_file(working_file, "damaged")
+    damage(is_readable)
 
     _ = simulate(() => run_command("restore --replace"))
     scenarios.power_loss()
-    expect [Text(working_file), kept].any(path => scenarios.read_file(path) == "damaged")
+    moved = "data/paperstock/set-aside-unread-1"  // Reading a sound file can fail too.
+    expect [Text(working_file), kept, moved].any(path => scenarios.read_file(path) == "damaged")
   })
 }
 
