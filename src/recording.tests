@@ -31,6 +31,15 @@ test "a command that's refused changes nothing" with scenarios {
   })
 }
 
+test "a space or a mark that she can't see doesn't make a second item" with scenarios {
+  in_stocked_shop(() => {
+    name = each("palm\u{a0}oil", "palm oil\u{200b}")
+    expect run_command("new {name}") == refusal(`"palm oil" is already an item.`)
+    expect run("out 3 {name}") == "Saved. palm oil: 5\n"
+    expect run_command("new \u{200b}").exit_code == 1
+  })
+}
+
 test "lost files aren't taken for an empty storeroom" with scenarios {
   on_new_computer(() => {
     outcome = run_command(each("stock", "new rice"))
