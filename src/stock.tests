@@ -29,3 +29,18 @@ test "every way of typing a name gives the same name" {
   expect parse_name(" ") is none
   expect parse_name("rice\u{1b}[2J") is none
 }
+
+test "no character that shows as a space, or as nothing, tells two names apart" {
+  for code in u32(0x80)..0xe1000 {
+    blank = Char.of(code) else continue
+    if blank.is_unsafe_to_print() { continue }
+    if blank.is_space() { expect parse_name("palm{blank} oil{blank}") == "palm oil" }
+    if unicode.is_default_ignorable(blank) {
+      expect parse_name("{blank} ewa{blank}\u{300}") == "ewà" and parse_name("{blank}") is none
+    }
+  }
+}
+
+test "a name that's shown can be typed back" (typed: Text) {
+  if parse_name(typed) is some(name) { expect parse_name(name) == name }
+}
