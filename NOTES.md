@@ -21,7 +21,8 @@
 7. A damaged file is never taken for my stock, and starting or restoring never destroys my records.
 
 ## Other rules
-- Capitals and extra spaces in an item's name don't count, and names are shown in small letters.
+- Capitals, extra spaces of any kind and invisible marks in an item's name don't count, and names are
+  shown in small letters.
 - An item has to be listed before it moves, so a misspelled name is refused. Items are never renamed
   or removed.
 - A day whose movements cancel out still gets a line. A day with no movements gets none.

@@ -15,9 +15,13 @@ pub fn record(folder: Path, words: [Text], action: Action) {
   // She's only told that it's saved once it is.
   claim before Console.print(_) { disk.change returned _ }
 
-  name = stock.parse_name(words.join(" "))
-    else fail error.other("An item's name can't be blank, or have control characters.")
-  storeroom = disk.change(folder, (edit room) => room.record(Movement { name, action }))
+  storeroom = disk.change(folder, (edit room) => {
+    name = room.stock.name_for(words.join(" "))
+      else fail error.other("An item's name can't be blank, or have control characters.")
+    room.record(Movement { name, action })
+  })
+
+  name = storeroom.movements.last()?.name else panic("the movement has just been recorded")
   quantity = storeroom.stock.quantity(name) else panic("an item that has just moved is listed")
   Console.print("Saved. {name}: {quantity}")
 }

@@ -31,8 +31,31 @@ fn is_name(text: Str) -> Bool {
   not text.is_empty() and not text.char_list().any(c => c.is_unsafe_to_print())
 }
 
-// Evens out capitals, spaces and accents, so that every way of typing a name finds the same item.
-pub fn parse_name(typed: Str) -> Name? { Name.of(unicode.name_key(typed).words().list().join(" ")) }
+fn with_blanks_as_typed(typed: Str) -> Name? {
+  Name.of(unicode.name_key(typed).words().list().join(" "))
+}
+
+// Evens out capitals, spaces, accents and invisible marks, so that every way of typing a name finds
+// the same item.
+fn parse_name(typed: Str) -> Name? {
+  var visible = ""
+  for character in (try with_blanks_as_typed(typed)).chars {
+    if not unicode.is_default_ignorable(character) { visible.push_char(character) }
+  }
+
+  Name.of(unicode.words(unicode.name_key(visible)).join(" "))
+}
+
+// Returns the name of the item that she means, or else the name that a new one would get. Earlier
+// versions listed names with odd spaces and invisible marks in them, and an exact match comes first
+// so that each of those can still be moved.
+pub fn Stock.name_for(self, typed: Str) -> Name? {
+  exact = try with_blanks_as_typed(typed)
+  if @quantity(exact) is not none { return exact }
+
+  name = try parse_name(typed)
+  @items.first_where(item => parse_name(item.name) == name)?.name else name
+}
 
 spec fn quantity_after(before: Int, action: Action) -> Int {
   match action {

@@ -44,3 +44,10 @@ test "no character that shows as a space, or as nothing, tells two names apart" 
 test "a name that's shown can be typed back" (typed: Text) {
   if parse_name(typed) is some(name) { expect parse_name(name) == name }
 }
+
+test "items that an earlier version listed with odd blanks can all still be named" {
+  names: List<Name> = ["palm\u{a0}oil", "palm oil", "\u{200b}", "rice\u{200b}"]
+  stock = Stock { items: names.map(name => Item { name, quantity: 0 }) }
+  expect names.all(name => stock.name_for(name) == name)
+  expect stock.name_for("Rice") == "rice\u{200b}" and stock.name_for("Salt\u{a0}") == "salt"
+}
