@@ -226,7 +226,12 @@ pub fn back_up(folder: Path, destination: Path, today: Date) -> Text {
 fn fingerprint(file: [u8]) -> Text { codec.hex(sha256.sha256(file)[..6]) }
 
 pub fn read_backup(backup: Path) -> Storeroom {
-  some(:recording(storeroom)) = decode(io.read(backup)) else fail Trouble.bad_backup
+  // She may have picked a film, or a whole disk, so the start is looked at before the rest is read.
+  var file = io.reader(backup)
+  _ = file.fill(heading.size)
+  if not file.buffered().starts_with(heading) { fail Trouble.bad_backup }
+
+  some(:recording(storeroom)) = decode(file.read_all()) else fail Trouble.bad_backup
   storeroom
 }
 
