@@ -84,6 +84,7 @@ test "an entry whose lines disagree is flagged, and can be typed again" with sce
 
     outcome = run_command("replay", input: "{notebook[0]}\n{other_notebook[1]}\n{notebook[0]}")
     expect outcome.exit_code == 1 and outcome.stdout.ends_with("Type it again from line 1.\n")
+    expect not outcome.stderr.contains("are saved")
 
     _ = run("replay", notebook[..2].join("\n"))
     run_all(["finish 2"])
@@ -421,5 +422,19 @@ test "a likely slip is pointed out, but only counts once she has typed the right
     type_line(typing, notebook[2], "Line 3 is right.")
     typing.type_text("\n")
     expect typing.wait_for_exit(1s) == 0
+  })
+}
+
+test "a slip in any line that she can type is pointed out, to be put right in the notebook"
+    with scenarios {
+  after_the_loss((backup, notebook) => {
+    run_all(["restore {backup}"])
+    accepted = each(2..=4)
+    _ = run("replay", notebook[2..accepted].join("\n"))
+
+    line = notebook[each(0..=accepted)]
+    said = run_command("replay", input: miscopied(line, 9)).stdout
+    expect said.contains("  {line}\n           ^\n")
+    expect said.contains("correct the notebook")
   })
 }
