@@ -33,7 +33,7 @@ pub fn say(message: Str) { io.write_stdout("{message}\n") }
 pub fn flag(mistake: Str) {
   say(mistake)
   if not is_person() {
-    fail error.other("Stopped at that line. The lines before it are saved.")
+    fail error.other("Stopped at that line. `status` shows how far it got.")
   }
 }
 

@@ -71,20 +71,24 @@ fn announce(progress: Progress, typed: Typed, rebuild: Rebuild) {
 }
 
 fn explain(fault: Fault, typed: Typed, rebuild: Rebuild) -> Text {
-  guess = slips.guess(typed, rebuild.next_number(), rebuild.storeroom.closing.chain)
+  // She may mean the next line, or be repeating one of its entry.
+  chain = rebuild.storeroom.closing.chain
+  is_repeat = rebuild.unfinished.any(line => line.number == typed.number)
+  guess = slips.guess(typed, rebuild.next_number(), chain)
+    else if is_repeat { slips.guess(typed, typed.number, chain) } else { none }
   if guess is some(likely) {
     return "Line {typed.number} fails its check. Most likely {likely.slip.description}.\n"
-      + "Look at the notebook, and if this could be what it says, type it in:\n"
+      + "If this could be what was meant, correct the notebook and type it in:\n"
       + slips.point_out(likely.line, typed)
   }
 
   match fault {
     :skips_ahead => "Line {rebuild.next_number()} is missing: that was line {typed.number}."
     :differs_from(line) =>
-      "There is already a different line {line.number}. If it's no slip, the backup or the line is "
-        + "from another notebook.\n{slips.point_out(line, typed)}\n"
-        + "Or an earlier restore gave up the line that's shown. If so, begin again with "
-        + "`restore BACKUP --replace --up-to {line.number - 1}`."
+      "There is already a different line {line.number}. If it's only a slip, correct the notebook "
+        + "and type it in:\n{slips.point_out(line, typed)}\n"
+        + "Otherwise the backup is from another notebook, or has a line that was later given up. "
+        + "In that last case, begin again with `restore BACKUP --replace --up-to {line.number - 1}`."
     :fails_check =>
       "Line {typed.number} fails its check, and no single slip explains it. Compare every "
         + "character, and make sure that it's the right line of the right notebook."
