@@ -83,6 +83,10 @@ fn load_saved(folder: Path) -> Saved {
 // Like `load_saved`, but what it returns is safe from a power cut. The sync comes second, so it
 // covers whatever was read, with no need for the lock.
 pub fn load_lasting(folder: Path) -> Saved {
+  claim if succeeds {
+    any load_saved(from) returned read { from == folder and read == result }
+  }
+
   saved = load_saved(folder)
   make_lasting(folder)
   saved
@@ -108,7 +112,7 @@ fn save(folder: Path, saved: Saved) {
 
 pub fn start(folder: Path) {
   // Starting never replaces a working file.
-  claim before save(_, _) { last io.exists(working_file(folder)) returned false }
+  claim before io.save(_, _, _) { last io.exists(working_file(folder)) returned false }
 
   io.make_folders(folder)
   _lock = lock(folder)
@@ -202,6 +206,10 @@ pub fn change_rebuild<E>(folder: Path, apply: fn(edit Rebuild) fails E) -> Rebui
 }
 
 pub fn finish_rebuild<E>(folder: Path, finish: fn(Rebuild) -> Storeroom fails E) -> Storeroom {
+  claim if succeeds {
+    any save(to, saved) returned _ { to == folder and saved == :recording(result) }
+  }
+
   _lock = lock(folder)
   storeroom = finish(load_rebuild(folder))
   save(folder, :recording(storeroom))
@@ -214,6 +222,13 @@ pub fn back_up(folder: Path, destination: Path, today: Date) -> Text {
   claim before io.save(_, _, _) {
     after load_saved(_) returned _ { io.sync(path: folder) returned _ }
   }
+
+  // What's saved is the working file that was read and synced.
+  claim before io.save(_, file, _) {
+    any load_lasting(from) returned saved { from == folder and file == encode(saved) }
+  }
+
+  claim if succeeds { io.save returned _ }
 
   // A backup with lines that a power cut took back would disagree with the notebook.
   :recording(storeroom) = load_lasting(folder) else fail Trouble.restoring

@@ -104,6 +104,8 @@ fn how_to_check_backup(rebuild: Rebuild) -> Text {
 }
 
 pub fn finish(folder: Path, last: Int, has_notebook: Bool) {
+  claim before Console.print(_) { disk.finish_rebuild returned _ }
+
   restored = disk.finish_rebuild(folder, rebuild => {
     rebuild.finish(last, has_notebook) else fail error.other(why_not_finished(rebuild, last))
   })
