@@ -9,6 +9,15 @@
   then have two versions of them.
 - **How can a missing last day be flagged?** Nothing that follows it can show the gap. So a restore
   only ends when she gives the number of the last line in her notebook, and has typed that line.
+- **Should `confirm` show the right line after a mismatch?** It does, so that she can correct the
+  notebook, and it leaves the terminal's scrollback alone. So she can confirm a line from the screen
+  that isn't on paper, and the same goes for `replay`. It could show only where to look and clear the
+  scrollback, and she would run `close` for each correction.
+- **Should `close` show lines that already wait when the disk is full or failing?** It doesn't, since
+  it always saves first, so that a line that she's shown can't change. It could just sync when
+  nothing has moved, which trusts a disk that may have failed a sync.
+- **Should `stock` wait for the disk, as `status` does?** It doesn't, so that it still works when syncs
+  fail. Just after an interrupted run, it can show a movement that a power cut would take back.
 
 ## Rules that must always hold
 1. A movement that the recorder says it saved is still there after a crash or a power cut, even if
@@ -39,7 +48,7 @@
 - `restore --up-to` also leaves out the backup's movements since its last closing.
 - A backup has the movements since its last closing. A restore keeps them only if no entry follows.
 - A backup never replaces a different one, and its folder has to exist already. There's a warning if
-  it's on the same disk as the working file.
+  it's on the same file system as the working file, but none for another partition, or for memory.
 - A sound working file that `--replace` set aside can be given to `restore` as a backup, unless it was
   in the middle of a restore itself.
 - The lines catch mistakes, and are neither secret nor proof against forgery.

@@ -14,7 +14,7 @@ pub const check_size = 4
 
 pub type LineNumber = Int where it >= 1
 
-// A digest of all the earlier entries. A line only passes its check in the notebook that it's from.
+// A digest of all the earlier entries. A line only passes its check after those same entries.
 pub type Chain = [u8; 32]
 
 pub data Line { number: LineNumber, symbols: List<Symbol> }
