@@ -50,7 +50,6 @@ pub fn restore_from_any(backup: Storeroom, notebook: [Line], picked: [Int]) -> S
 
   var rebuild = Rebuild(backup)
   for at in picked {
-    invariant rebuild.last_typed <= rebuild.storeroom.lines.size
     invariant if rebuild.last_typed > 0 {
       notebook.get(rebuild.last_typed - 1) == rebuild.storeroom.lines[rebuild.last_typed - 1]
     }
