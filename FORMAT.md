@@ -27,3 +27,11 @@ is the first bytes of that new chain, each mod 29.
 **The check group** starts from a salt, which is the SHA-256 of the chain before the entry and the
 text `line NUMBER of size SIZE`, where SIZE counts the line's content. Its symbol `r`, from 0 to 3,
 is `salt[r] + Σ content[i] / (20 + r - i)`, with all the arithmetic mod 29.
+
+**A spare line** is labelled `FIRST-LAST/N`, and covers line FIRST and every Nth line after it, as far
+as line LAST. So `2-8/3` covers lines 2, 5 and 8. Its six groups of four are those lines' symbols,
+check groups included, added place by place mod 29, with short lines padded on the right with 0. It
+has no check of its own, takes no line number, and is no part of any entry.
+
+**A lost line** is a spare line less the other lines that it covers, place by place mod 29. Drop
+groups of `0000` from its end, leaving the shortest line that passes its check.

@@ -6,7 +6,8 @@ import ./disk
 import ./keyboard
 import ./lines { Typed }
 import ./slips
-import ./storeroom { Mismatch }
+import ./spares { Step }
+import ./storeroom { Mismatch, Storeroom }
 
 pub fn close(folder: Path) {
   claim before Console.print(_) { disk.change returned _ }
@@ -15,13 +16,27 @@ pub fn close(folder: Path) {
 
   // This saves even if nothing has moved. An earlier run may have been killed before its lines were
   // safe from a power cut, and they mustn't be copied until they are.
-  to_copy = disk.change(folder, (edit room) => room.close(today)).lines_to_copy()
-  if to_copy.is_empty() {
+  show_what_waits(disk.change(folder, (edit room) => room.close(today)))
+}
+
+pub fn spare(folder: Path, step: Step) {
+  claim before Console.print(_) { disk.change returned _ }
+
+  storeroom = disk.change(folder, (edit room) => {
+    if not room.add_spares(step) { fail error.other("No closed line is without a spare line.") }
+  })
+
+  show_what_waits(storeroom)
+}
+
+fn show_what_waits(storeroom: Storeroom) {
+  if storeroom.count_waiting() == 0 {
     return Console.print("Nothing to copy. The notebook is up to date.")
   }
 
   Console.print("Copy this into the notebook, then type it back with `confirm`:\n")
-  for line in to_copy { Console.print("{line}") }
+  for line in storeroom.lines_to_copy() { Console.print("{line}") }
+  for line in storeroom.spares_to_copy() { Console.print("{line}") }
 }
 
 // Each line is saved as it's confirmed, and the storeroom isn't locked while she types.

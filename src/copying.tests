@@ -1,7 +1,10 @@
 import extra/tui
 import server/scenarios { check_all_or_nothing, check_concurrent, run_command, start_command }
 import ./main
-import ./shop { close_day, in_stocked_shop, miscopied, on_new_computer, run, run_all, type_line }
+import ./shop {
+  close_day, in_stocked_shop, miscopied, notebook_lines, on_new_computer, refusal, run, run_all,
+  type_line,
+}
 
 test "there's nothing to copy until something has moved" with scenarios {
   on_new_computer(() => {
@@ -19,7 +22,8 @@ test "lines that aren't confirmed stay in the next entry, unchanged" with scenar
     run_all(["out 3 rice"])
     tuesday = close_day()
     expect tuesday.size == 3 and tuesday.starts_with(monday)
-    expect run("status") == "Lines to copy and confirm: 3\nMovements since the last closing: 0\n"
+    expect run("status")
+      == "Lines to copy and confirm: 3\nLines with no spare: 3\nMovements since the last closing: 0\n"
   })
 }
 
@@ -130,5 +134,53 @@ test "an unknown time zone is a bad setting" with scenarios {
   scenarios.run(main.main, autostart: false, settings: ["HOME=home", "TZ=Nowhere"], () => {
     run_all(["start", "new rice"])
     expect run_command("close").exit_code == 2
+  })
+}
+
+test "a set covers the closed lines that have none, and waits after the ordinary lines"
+    with scenarios {
+  in_stocked_shop(() => {
+    _ = close_day()
+    run_all(["out 3 rice"])
+    first = run("spare 3")
+    expect shop.labels_of(notebook_lines(first)) == ["1", "2", "1-1/3", "2-2/3"]
+    expect run("status").starts_with("Lines to copy and confirm: 4\nLines with no spare: 0\n")
+
+    run_all(["close", "out 1 rice", "close"])
+    expect run("status").starts_with("Lines to copy and confirm: 6\nLines with no spare: 2\n")
+    second = run("spare 1")
+    expect shop.labels_of(notebook_lines(second)) == ["1", "2", "3", "4", "1-1/3", "2-2/3", "3-4/1"]
+    expect notebook_lines(first).all(line => second.contains(line)) and run("close") == second
+  })
+}
+
+test "a set needs a size from 1 to 50, lines to cover, and no restore under way" with scenarios {
+  in_stocked_shop(() => {
+    nothing_to_cover = refusal("No closed line is without a spare line.")
+    expect run_command("spare 3") == nothing_to_cover
+    _ = close_day()
+    backup = shop.back_up()
+    for size in ["", "0", "-1", "51", "x"] { expect run_command("spare {size}").exit_code == 2 }
+
+    run_all(["spare 50"])
+    expect run_command("spare 1") == nothing_to_cover
+    run_all(["restore {backup} --replace"])
+    expect run_command("spare 1")
+      == refusal("A restore is under way. Carry on with `replay` and `finish`.")
+  })
+}
+
+test "whatever fails, a set is made whole or not at all" with scenarios {
+  in_stocked_shop(() => {
+    _ = close_day()
+    check_all_or_nothing("spare 2", reads: ["status", "close"])
+  })
+}
+
+test "a set that's made while another run is at work covers each line once" with scenarios {
+  other = each("spare 1", "close")
+  in_stocked_shop(() => {
+    run_all(["close", "out 3 rice"])
+    check_concurrent("spare 2", other, reads: ["status", "close"])
   })
 }

@@ -58,7 +58,7 @@ test "a working file from the first version still has all that isn't on paper" w
   on_new_computer(() => {
     write_sample(shop.working_file, first_backup)
     expect run("status")
-      == "Lines to copy and confirm: 2\nMovements since the last closing: 4\n"
+      == "Lines to copy and confirm: 2\nLines with no spare: 3\nMovements since the last closing: 4\n"
         + "  out 3 rice\n  count 5 ẹ̀wà\n  new salt\n  in 2 salt\n"
   })
 }
@@ -69,5 +69,21 @@ test "a restore that the first version began still carries on" with scenarios {
     _ = run("replay", first_notebook[1..].join("\n"))
     run_all(["finish 5"])
     expect run("stock") == last_stock
+  })
+}
+
+// The last version with no spare lines wrote this. It has accepted line 1.
+const second_restore = """
+  cGFwZXJzdG9jayAxCsHuTIOUQRzVBO8Ahdc3GzyZQdjHcuiDKwiZQWLDAIH2CWBYIAAAAAAAAAAAAAAAAAAAAAAA
+  AAAAAAAAAAAAAAAAAAAAYIH2CWBgQKECpzR2a1gYEA4QERQSBgIRCAIEGhsFGwAKBhwUAAoNAUlaHVtjKRZeSAJi
+  i2Jzw6MHd0LXqes3GIn5CZnDhRil
+  """
+
+test "a restore that was begun before there were spare lines still carries on" with scenarios {
+  on_new_computer(() => {
+    write_sample(shop.working_file, second_restore)
+    _ = run("replay", "2: G0CD WF8C Y0H4 8AWN YRXF")
+    run_all(["finish 2"])
+    expect run("stock") == "palm oil    0\nrice 50kg  20\n"
   })
 }

@@ -114,7 +114,7 @@ pub fn Line.content(self) -> [Symbol] {
   @symbols[..@symbols.size - check_size]
 }
 
-fn in_groups(characters: [Char]) -> Text {
+pub fn in_groups(characters: [Char]) -> Text {
   var text = ""
   for position, character in characters {
     if position > 0 and position % group_size == 0 { text.push(' ') }

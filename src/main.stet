@@ -9,6 +9,7 @@ import ./copying
 import ./disk
 import ./recording
 import ./restoring
+import ./spares { Step }
 import ./stock { Amount, Quantity }
 
 // Files are only ever written whole and synced, and none is removed. A rename never replaces one,
@@ -32,20 +33,21 @@ data Options {
 }
 
 type Command =
-  | start                                   // start an empty storeroom
-  | new(item: Words)                        // list a new item
-  | came_in(amount: Amount, item: Words)    // record goods that came in
-  | out(amount: Amount, item: Words)        // record goods that went out
+  | start  // start an empty storeroom
+  | new(item: Words)  // list a new item
+  | came_in(amount: Amount, item: Words)  // record goods that came in
+  | out(amount: Amount, item: Words)  // record goods that went out
   | count(quantity: Quantity, item: Words)  // record what is really on the shelf
-  | stock                                   // show every item's quantity
-  | status                                  // show what isn't on paper yet
-  | close                                   // show the lines to copy into the notebook
-  | confirm                                 // type the lines back from the notebook
-  | backup(dir: cli.File)                   // save a backup in a folder, such as a USB stick
-  | check(backup: cli.File)                 // say whether a backup is sound
-  | restore(backup: cli.File?, Restore)     // begin a restore, from a backup or from line 1
-  | replay                                  // type the notebook's lines into the restore
-  | finish(last_line: LastLine, Finish)     // end the restore at the notebook's last line
+  | stock  // show every item's quantity
+  | status  // show what isn't on paper yet
+  | close  // show the lines to copy into the notebook
+  | spare(n: Step)  // make N spare lines, to rebuild any N neighbouring lines
+  | confirm  // type the lines back from the notebook
+  | backup(dir: cli.File)  // save a backup in a folder, such as a USB stick
+  | check(backup: cli.File)  // say whether a backup is sound
+  | restore(backup: cli.File?, Restore)  // begin a restore, from a backup or from line 1
+  | replay  // type the notebook's lines into the restore
+  | finish(last_line: LastLine, Finish)  // end the restore at the notebook's last line
 
 data Restore {
   replace: Bool,     // set aside the working file that's there
@@ -85,6 +87,7 @@ fn run(options: Options) {
     :stock => recording.show_stock(folder)
     :status => recording.show_status(folder)
     :close => copying.close(folder)
+    :spare(step) => copying.spare(folder, step)
     :confirm => copying.confirm(folder)
     :backup(dir) => backups.make(folder, dir.path())
     :check(backup) => backups.check(backup.path())

@@ -42,7 +42,8 @@ pub fn show_status(folder: Path) {
 }
 
 fn show_what_is_not_on_paper(storeroom: Storeroom) {
-  Console.print("Lines to copy and confirm: {storeroom.waiting.size}")
+  Console.print("Lines to copy and confirm: {storeroom.count_waiting()}")
+  Console.print("Lines with no spare: {storeroom.lines_with_no_spare()}")
   Console.print("Movements since the last closing: {storeroom.movements.size}")
   for movement in storeroom.movements { Console.print("  {as_command(movement)}") }
 }

@@ -119,12 +119,13 @@ pub fn finish(folder: Path, last: Int, has_notebook: Bool) {
     )
   }
 
-  if not restored.waiting.is_empty() {
+  if restored.count_waiting() > 0 {
     Console.print("The backup has lines that were never confirmed. `close` shows them.")
   }
 
   // Their numbers will be given to new lines.
   Console.print("If the notebook has any lines after {restored.lines.size}, cross them out.")
+  Console.print("Cross out any spare line that covers them, too.")
 }
 
 fn why_not_finished(rebuild: Rebuild, last: Int) -> LogLine {

@@ -125,7 +125,10 @@ test "lines that a backup hadn't seen confirmed are asked for, or stay to be cop
     _ = run("replay", monday[..copied].join("\n"))
     said = run("finish {copied}")
     expect said.contains("never confirmed") == (copied < 2)
-    expect said.ends_with("If the notebook has any lines after 2, cross them out.\n")
+    expect said.ends_with(
+      "If the notebook has any lines after 2, cross them out.\n"
+        + "Cross out any spare line that covers them, too.\n"
+    )
     expect run("stock") == monday_stock and close_day() == monday[copied..]
   })
 }
@@ -436,5 +439,21 @@ test "a slip in any line that she can type is pointed out, to be put right in th
     said = run_command("replay", input: miscopied(line, 9)).stdout
     expect said.contains("  {line}\n           ^\n")
     expect said.contains("correct the notebook")
+  })
+}
+
+test "a restore keeps the backup's sets, less any that --up-to cuts into or leaves out"
+    with scenarios {
+  in_stocked_shop(() => {
+    run_all(["close", "spare 1", "out 1 rice", "close", "out 1 rice", "close", "spare 2"])
+    (last, uncovered, waiting) = each(
+      (1, 0, ""),
+      (2, 0, "1 2 1-2/1"),
+      (3, 1, "1 2 3 1-2/1"),
+      (4, 0, "1 2 3 4 1-2/1 3-3/2 4-4/2"),
+    )
+    run_all(["restore {back_up()} --replace --up-to {last}", "finish 0"])
+    expect run("status").lines()[1] == "Lines with no spare: {uncovered}"
+    expect shop.labels_of(close_day()).join(" ") == waiting
   })
 }

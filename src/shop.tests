@@ -54,3 +54,24 @@ pub fn back_up() -> Text {
   name = run("backup stick").lines()[0].strip_prefix("Saved ") else panic("it says what it saved")
   "stick/{name}"
 }
+
+// The notebook in the ticket for spare lines. Its entries end at lines 3, 5, 6 and 8.
+pub const torn_notebook: List<Text> = [
+  "1: JEHJ NJD4 J824 YG0C DWF8 RYDV",
+  "2: CY60 JJ8Y 140E KY0J 80H9 WVK1",
+  "3: 0HND 0H2Q Q6DR JD87",
+  "4: H021 KN60 JY13 3JE2 KD1N 8VM1",
+  "5: J9JR F9KJ",
+  "6: 4207 2A51 FY95 3JC3",
+  "7: H021 K0CM Y171 45D0 NAEA TN3D",
+  "8: 18Y5 YY7M",
+]
+
+pub const torn_spares: List<Text> = [
+  "1-7/3: NENM X80R 48A8 68VE PMY9 WG59",
+  "2-8/3: 0HQY 1V46 140E KY0J 80H9 WVK1",
+  "3-6/3: 4KNM 2W7R 75PY N0MA 0000 0000",
+]
+
+// What each line begins with, such as "3" or "2-8/3".
+pub fn labels_of(lines: [Text]) -> List<Text> { lines.map(line => Text(line.cut(':').0)) }

@@ -4,17 +4,22 @@ import time { Date }
 import ./changes
 import ./entries { Closing }
 import ./lines { Line, LineNumber, Typed }
+import ./spares { Label, Spare, SpareSet, Step }
 import ./stock { Movement, Stock }
 
 pub type Storeroom {
   pub readonly stock: Stock,
-  pub readonly lines: List<Line>,          // every line so far
-  pub readonly waiting: List<LineNumber>,  // the lines that haven't been typed back
-  pub readonly closing: Closing,           // what all those lines add up to
-  pub readonly movements: List<Movement>,  // what has happened since
+  pub readonly lines: List<Line>,                 // every line so far
+  pub readonly waiting: List<LineNumber>,         // the lines that haven't been typed back
+  pub readonly closing: Closing,                  // what all those lines add up to
+  pub readonly movements: List<Movement>,         // what has happened since
+  pub readonly sets: List<SpareSet> = [],         // the spare lines so far, oldest first
+  pub readonly waiting_spares: List<Label> = [],  // those that haven't been typed back
 }
   claim every at, line in @lines { line.number == at + 1 }
   claim every number in @waiting { number <= @lines.size }
+  claim every set in @sets { set.last <= @lines.size }
+  claim every label in @waiting_spares { label.last <= @lines.size }
   claim changes.can_follow(@closing.stock, @stock)
 
   // The stock never differs from the lines without a movement to bring on the next entry.
@@ -114,6 +119,25 @@ pub fn Storeroom.lines_to_copy(self) -> List<Line> {
   @waiting.map(number => @lines[number - 1])
 }
 
+pub fn Storeroom.lines_with_no_spare(self) -> Int { @lines.size - (@sets.last()?.last else 0) }
+
+// Makes a set for the lines that no set covers yet, or returns false if there are none.
+pub fn Storeroom.add_spares(edit self, step: Step) -> Bool {
+  uncovered = @lines_with_no_spare()
+  if uncovered == 0 { return false }
+
+  set = SpareSet { first: @lines.size - uncovered + 1, last: @lines.size, step }
+  @waiting_spares.extend(set.labels())
+  @sets.push(set)
+  true
+}
+
+pub fn Storeroom.spares_to_copy(self) -> List<Spare> {
+  @waiting_spares.map(label => Spare.of(label, @lines))
+}
+
+pub fn Storeroom.count_waiting(self) -> Int { @waiting.size + @waiting_spares.size }
+
 pub type Mismatch = no_such_line | differs_from(Line)
 
 spec fn is_exact(typed: Typed, line: Line) -> Bool {
@@ -202,6 +226,10 @@ pub fn Storeroom.up_to(self, last: Int) -> Storeroom {
   }
 
   earlier.waiting = @waiting.filter(number => number <= earlier.lines.size)
+  kept = @sets.filter(set => set.last <= earlier.lines.size)
+  covered = kept.last()?.last else 0
+  earlier.sets = kept
+  earlier.waiting_spares = @waiting_spares.filter(label => label.last <= covered)
   earlier
 }
 

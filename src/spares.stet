@@ -1,0 +1,57 @@
+// A spare line is the sum of some of the notebook's lines, so it can stand in for any one of them.
+//
+//     2-8/3: 0HQY 1V46 140E KY0J 80H9 WVK1
+//
+// Notebooks outlive this program's versions, so nothing about how one is written may change.
+import bytes { Bytes }
+import ./lines { Line, LineNumber, check_size, max_content_size }
+import ./symbols { Symbol, base }
+
+pub const spare_size = max_content_size + check_size
+
+pub type Step = Int where 1 <= it <= 50
+
+// Stands for line `first`, and every `step`th line after it, as far as line `last`.
+pub data Label { first: LineNumber, last: LineNumber, step: Step }
+  where first <= last and (last - first) % step == 0
+
+pub Label is Bytes
+
+pub Label is Shown {
+  fn text(self) -> Text { "{@first}-{@last}/{@step}" }
+}
+
+pub fn Label.numbers(self) -> List<LineNumber> {
+  List.filled_by((@last - @first) / @step + 1, at => @first + at * @step)
+}
+
+// The spare lines that were made together, for the run of lines from `first` to `last`.
+pub data SpareSet { first: LineNumber, last: LineNumber, step: Step } where first <= last
+
+pub fn SpareSet.labels(self) -> List<Label> {
+  List.filled_by(min(@step, @last - @first + 1), at => {
+    first = @first + at
+    Label { first, last: @last - (@last - first) % @step, step: @step }
+  })
+}
+
+pub data Spare { label: Label, symbols: List<Symbol> } where symbols.size == spare_size
+
+pub Spare is Shown {
+  fn text(self) -> Text {
+    "{@label}: {lines.in_groups(@symbols.map(symbol => symbols.to_char(symbol)))}"
+  }
+}
+
+// A short line is padded with 0.
+fn symbol_at(line: Line, place: Int) -> Symbol { line.symbols.get(place) else 0 }
+
+fn total_at(covered: [Line], place: Int) -> Int { covered.sum(line => Int(symbol_at(line, place))) }
+
+// `notebook` has every line from line 1.
+pub fn Spare.of(label: Label, notebook: [Line]) -> Spare {
+  require label.last <= notebook.size
+
+  covered = label.numbers().map(number => notebook[number - 1])
+  Spare { label, symbols: List.filled_by(spare_size, place => total_at(covered, place) % base) }
+}

@@ -1,0 +1,33 @@
+import ./shop { torn_notebook }
+
+fn notebook() -> List<Line> {
+  torn_notebook.map(text => lines.parse(text)?.line() else panic("that's a line"))
+}
+
+fn labels(first: LineNumber, last: LineNumber, step: Step) -> Text {
+  SpareSet { first, last, step }.labels().map(label => "{label}").join(" ")
+}
+
+test labels {
+  1, 8, 3   => "1-7/3 2-8/3 3-6/3"
+  9, 12, 1  => "9-12/1"
+  9, 12, 3  => "9-12/3 10-10/3 11-11/3"
+  9, 10, 50 => "9-9/50 10-10/50"
+}
+
+test "a spare line is the sum of the lines that it covers" {
+  expect SpareSet { first: 1, last: 8, step: 3 }.labels()
+      .map(label => "{Spare.of(label, notebook())}")
+    == shop.torn_spares
+}
+
+test "a spare line for one short line is that line, padded" {
+  expect "{Spare.of(Label { first: 8, last: 8, step: 2 }, notebook())}"
+    == "8-8/2: 18Y5 YY7M 0000 0000 0000 0000"
+}
+
+test "a set covers each line of its run once" {
+  set = SpareSet { first: 5, last: each(5..20), step: each(1, 2, 3, 7, 50) }
+  expect set.labels().flat_map(label => label.numbers()).sorted()
+    == List.filled_by(set.last - 4, at => 5 + at)
+}
