@@ -1,13 +1,14 @@
 // The commands that get the day into the notebook.
 import error
 import io
+import system
 import ./calendar
 import ./disk
 import ./keyboard
 import ./lines { Typed }
 import ./slips
-import ./spares { Step }
-import ./storeroom { Mismatch, Storeroom }
+import ./spares { Step, TypedSpare }
+import ./storeroom { Mismatch, SpareMismatch, Storeroom }
 
 pub fn close(folder: Path) {
   claim before Console.print(_) { disk.change returned _ }
@@ -41,29 +42,46 @@ fn show_what_waits(storeroom: Storeroom) {
 
 // Each line is saved as it's confirmed, and the storeroom isn't locked while she types.
 pub fn confirm(folder: Path) {
-  var waiting = disk.load(folder).waiting, input = io.stdin()
-  if keyboard.is_person() and not waiting.is_empty() {
+  var storeroom = disk.load(folder), input = io.stdin()
+  if keyboard.is_person() and storeroom.count_waiting() > 0 {
     // Typing from the screen would say nothing about what's in the notebook.
     keyboard.clear_screen()
     keyboard.say("Type each line from the notebook, with its number. An empty line stops.")
   }
 
-  while keyboard.next_line(edit input, waiting.first()) is some(typed) {
-    storeroom = disk.change(folder, (edit room) => room.confirm(typed)) catch Mismatch(mismatch) {
-      keyboard.flag(explain(mismatch, typed))
+  while keyboard.next_line(edit input, first_waiting(storeroom)) is some(entered) {
+    storeroom = disk.change(folder, (edit room) => match entered {
+      :ordinary(typed) => room.confirm(typed) catch Mismatch(mismatch) {
+        fail Miscopied { advice: explain(mismatch, typed) }
+      }
+      :spare(typed) => room.confirm_spare(typed) catch SpareMismatch(mismatch) {
+        fail Miscopied { advice: explain_spare(mismatch, typed) }
+      }
+    }) catch Miscopied(mistake) {
+      keyboard.flag(mistake.advice)
       continue
     }
 
-    waiting = storeroom.waiting
-    keyboard.say("Line {typed.number} is right.")
+    keyboard.say("{entered.title()} is right.")
   }
 
-  if waiting.first() is some(first) {
-    fail error.other("Line {first} isn't confirmed, so it stays in the next entry. See `close`.")
+  if first_waiting(storeroom) is some(first) {
+    title = system.unquoted_line(
+      if storeroom.waiting.is_empty() { "Spare line {first}" } else { "Line {first}" }
+    )
+    fail error.other("{title} isn't confirmed, so it stays in the next entry. See `close`.")
   }
 
   keyboard.say("Every line is confirmed.")
 }
+
+// Its number, or its label if only spare lines wait.
+fn first_waiting(storeroom: Storeroom) -> Text? {
+  storeroom.waiting.first().map(number => "{number}")
+    else storeroom.waiting_spares.first().map(label => "{label}")
+}
+
+type Miscopied { advice: Text }
 
 fn explain(mismatch: Mismatch, typed: Typed) -> Text {
   match mismatch {
@@ -71,5 +89,13 @@ fn explain(mismatch: Mismatch, typed: Typed) -> Text {
     :differs_from(line) =>
       "Line {line.number} is different. Make sure that the notebook says this, and type it again:\n"
         + slips.point_out(line, typed)
+  }
+}
+
+fn explain_spare(mismatch: SpareMismatch, typed: TypedSpare) -> Text {
+  match mismatch {
+    :no_such_spare => "There is no spare line {typed.label}. Check its label."
+    :differs_from(spare) => "Spare line {spare.label} is different. Make sure that the notebook says this, and type it again:\n"
+      + slips.point_out_spare(spare, typed)
   }
 }

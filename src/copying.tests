@@ -184,3 +184,61 @@ test "a set that's made while another run is at work covers each line once" with
     check_concurrent("spare 2", other, reads: ["status", "close"])
   })
 }
+
+// Monday's two lines are confirmed, and their two spare lines wait.
+fn with_spares_to_copy(scene: fn([Text])) {
+  in_stocked_shop(() => {
+    _ = run("confirm", close_day().join("\n"))
+    scene(notebook_lines(run("spare 2")))
+  })
+}
+
+test "a spare line waits until it's typed back, and takes no line number" with scenarios {
+  with_spares_to_copy(spare_lines => {
+    outcome = run_command("confirm", input: "{spare_lines[1]}\n{spare_lines[1].lower_ascii()}")
+    expect outcome.stdout == "Spare line 2-2/2 is right.\n".repeat(2) and outcome.exit_code == 1
+    expect outcome.stderr
+      == "paperstock: Spare line 1-1/2 isn't confirmed, so it stays in the next entry. See `close`.\n"
+
+    run_all(["out 3 rice"])
+    tuesday = close_day()
+    expect tuesday[0].starts_with("3: ") and tuesday[1..] == spare_lines[..1]
+    expect run("confirm", tuesday.reversed().join("\n"))
+      == "Spare line 1-1/2 is right.\nLine 3 is right.\nEvery line is confirmed.\n"
+    expect run("close") == "Nothing to copy. The notebook is up to date.\n"
+  })
+}
+
+test "a miscopied spare line confirms nothing" with scenarios {
+  with_spares_to_copy(spare_lines => {
+    first = spare_lines[0]
+    (input, complaint) = each(
+      (miscopied(first, 13), "  {first}\n               ^\n"),
+      (first.first_bytes(31), "Spare line 1-1/2 is different."),
+      (first.replace("1-1/2", "2-2/2"), "Spare line 2-2/2 is different."),
+      (first.replace("1-1/2", "1-1/3"), "There is no spare line 1-1/3."),
+      (first.replace("1-1/2", "1-9/2"), "There is no spare line 1-9/2."),
+      (first.replace("1-1/2", "1-2/2"), "No spare line has that label."),
+    )
+    outcome = run_command("confirm", input: input)
+    expect outcome.exit_code == 1 and outcome.stdout.contains(complaint)
+    expect close_day() == spare_lines
+  })
+}
+
+test "at a terminal she's asked for spare lines, on a cleared screen" with scenarios {
+  with_spares_to_copy(spare_lines => {
+    typing = start_command("confirm", has_terminal: true)
+    type_line(typing, spare_lines[0], "(line 2-2/2) ")
+    type_line(typing, spare_lines[1], "Every line is confirmed.")
+    expect typing.wait_for_exit(1s) == 0
+      and typing.terminal_output().starts_with("\u{1b}[H\u{1b}[2J")
+  })
+}
+
+test "whatever fails, a spare line is confirmed or still waits" with scenarios {
+  with_spares_to_copy(spare_lines => {
+    _ = run_command("confirm", input: spare_lines[0])
+    check_all_or_nothing("confirm", input: spare_lines[1], reads: ["status"])
+  })
+}

@@ -3,12 +3,13 @@
 import error
 import io
 import unix { Terminal }
-import ./lines { LineNumber, Typed }
+import ./inputs { Input, Unlabelled }
 
 pub fn is_person() -> Bool { Terminal.is_terminal(:input) }
 
-// Returns none at the end of the input, or when a person enters an empty line.
-pub fn next_line(edit input: io.Reader, expected: LineNumber?) -> Typed? {
+// Returns none at the end of the input, or when a person enters an empty line. A person isn't
+// asked unless a line is `expected`.
+pub fn next_line(edit input: io.Reader, expected: Str?) -> Input? {
   loop {
     if is_person() { io.write_stdout("(line {try expected}) ") }
     entered = input.read_line() else {
@@ -19,10 +20,12 @@ pub fn next_line(edit input: io.Reader, expected: LineNumber?) -> Typed? {
     text = entered.utf8_lossy()
     if text.is_blank() {
       if is_person() { return none }
-    } else if lines.parse(text) is some(typed) {
-      return typed
-    } else {
-      flag("A line begins with its number, and then a colon or a space.")
+      continue
+    }
+
+    return inputs.parse(text) catch Unlabelled(mistake) {
+      flag(mistake.advice)
+      continue
     }
   }
 }

@@ -40,7 +40,12 @@ pub fn replay(folder: Path) {
     )
   }
 
-  while keyboard.next_line(edit input, rebuild.number_to_ask_for()) is some(typed) {
+  while keyboard.next_line(edit input, "{rebuild.number_to_ask_for()}") is some(entered) {
+    :ordinary(typed) = entered else {
+      keyboard.flag("Spare lines can't be used in a restore yet.")
+      continue
+    }
+
     var progress = Progress.already_known
     rebuild = disk.change_rebuild(
       folder,

@@ -1,5 +1,6 @@
 // Points to where a line was miscopied.
 import ./lines { Chain, Line, LineNumber, Typed, check_size, group_size, max_content_size }
+import ./spares { Spare, TypedSpare }
 import ./symbols { Symbol, base }
 
 // Each unreadable character uses up one of the check's four, and a guess needs some left to test
@@ -79,11 +80,10 @@ fn with_neighbors_swapped(marks: [Symbol?], width: Int) -> List<Marks> {
   swapped
 }
 
-// Returns the positions in `right` to look at. If a character was dropped or added, all that
+// Returns the positions in `wanted` to look at. If a character was dropped or added, all that
 // follows it is out of step, so only the stretch between the matching start and the matching end
 // counts.
-fn differences(right: Line, typed: Typed) -> List<Int> {
-  (wanted, got) = (right.symbols, typed.marks)
+fn differences(wanted: [Symbol], got: [Symbol?]) -> List<Int> {
   if wanted.size == got.size {
     return List.filled_by(wanted.size, at => at).filter(at => got[at] != wanted[at])
   }
@@ -102,11 +102,21 @@ fn differences(right: Line, typed: Typed) -> List<Int> {
 
 // Returns the right line, and below it a row of pointers to where `typed` differs.
 pub fn point_out(right: Line, typed: Typed) -> Text {
-  var pointers = if right.number == typed.number { "" } else { "^".repeat("{right.number}".size) }
-  margin = "{right.number}: ".size
-  for position in differences(right, typed) {
+  positions = differences(right.symbols, typed.marks)
+  "  {right}\n  {pointer_row("{right.number}", right.number == typed.number, positions)}"
+}
+
+pub fn point_out_spare(right: Spare, typed: TypedSpare) -> Text {
+  positions = differences(right.symbols, typed.marks)
+  "  {right}\n  {pointer_row("{right.label}", right.label == typed.label, positions)}"
+}
+
+fn pointer_row(label: Str, is_label_right: Bool, positions: [Int]) -> Text {
+  var pointers = if is_label_right { "" } else { "^".repeat(label.size) }
+  margin = "{label}: ".size
+  for position in positions {
     pointers = pointers.pad_end(margin + position + position / group_size) + "^"
   }
 
-  "  {right}\n  {pointers}"
+  pointers
 }

@@ -55,3 +55,24 @@ pub fn Spare.of(label: Label, notebook: [Line]) -> Spare {
   covered = label.numbers().map(number => notebook[number - 1])
   Spare { label, symbols: List.filled_by(spare_size, place => total_at(covered, place) % base) }
 }
+
+// A spare line as it was typed, with none for each character that couldn't be read.
+pub data TypedSpare { label: Label, marks: List<Symbol?> }
+
+// Returns none unless the text begins with a label that a set could have.
+pub fn parse(text: Str) -> TypedSpare? {
+  (ends, some(rest)) = text.cut('/') else return none
+  (start, some(end)) = ends.cut('-') else return none
+  (first, last) = (try lone_number(start), try lone_number(end))
+
+  // From its step on, it's written like an ordinary line.
+  tail = try lines.parse(rest)
+  step = try Step.of(tail.number)
+  if last < first or (last - first) % step != 0 { return none }
+  TypedSpare { label: Label { first, last, step }, marks: tail.marks }
+}
+
+fn lone_number(text: Str) -> LineNumber? {
+  typed = try lines.parse(text)
+  if typed.marks.is_empty() and not text.has(':') { typed.number } else { none }
+}

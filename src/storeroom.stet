@@ -4,7 +4,7 @@ import time { Date }
 import ./changes
 import ./entries { Closing }
 import ./lines { Line, LineNumber, Typed }
-import ./spares { Label, Spare, SpareSet, Step }
+import ./spares { Label, Spare, SpareSet, Step, TypedSpare }
 import ./stock { Movement, Stock }
 
 pub type Storeroom {
@@ -160,6 +160,18 @@ pub fn Storeroom.confirm(edit self, typed: Typed) {
   line = @lines.get(typed.number - 1) else fail Mismatch.no_such_line
   if typed.marks != line.symbols.map(symbol => some(symbol)) { fail Mismatch.differs_from(line) }
   @waiting.retain(number => number != typed.number)
+}
+
+pub type SpareMismatch = no_such_spare | differs_from(Spare)
+
+pub fn Storeroom.confirm_spare(edit self, typed: TypedSpare) {
+  if not @sets.any(set => set.labels().has(typed.label)) { fail SpareMismatch.no_such_spare }
+  spare = Spare.of(typed.label, @lines)
+  if typed.marks != spare.symbols.map(symbol => some(symbol)) {
+    fail SpareMismatch.differs_from(spare)
+  }
+
+  @waiting_spares.retain(label => label != typed.label)
 }
 
 // The last line that's known to be in the notebook, or 0 if there is none.
