@@ -51,7 +51,7 @@ pub fn confirm(folder: Path) {
 
   while keyboard.next_line(edit input, first_waiting(storeroom)) is some(entered) {
     storeroom = disk.change(folder, (edit room) => match entered {
-      :ordinary(typed) => room.confirm(typed) catch Mismatch(mismatch) {
+      :ordinary(typed) | :lost(typed) => room.confirm(typed) catch Mismatch(mismatch) {
         fail Miscopied { advice: explain(mismatch, typed) }
       }
       :spare(typed) => room.confirm_spare(typed) catch SpareMismatch(mismatch) {

@@ -75,6 +75,7 @@ test "a miscopied line confirms nothing" with scenarios {
     (input, complaint) = each(
       (miscopied(monday[0], 4), "  {monday[0]}\n      ^\n"),
       (monday[0].first_bytes(20), "Line 1 is different."),
+      ("1: lost", "Line 1 is different."),
       ("9{monday[0]}", "There is no line 91 yet."),
       ("rice", "A line begins with its number"),
     )

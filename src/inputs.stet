@@ -2,7 +2,10 @@
 import ./lines { Typed }
 import ./spares { TypedSpare }
 
-pub type Input = ordinary(Typed) | spare(TypedSpare)
+pub type Input =
+  | ordinary(Typed)
+  | lost(Typed)  // Outside a restore, "3: lost" is just a miscopied line.
+  | spare(TypedSpare)
 
 pub table Unlabelled | advice: Str {
   no_number          | "A line begins with its number, and then a colon or a space."
@@ -12,12 +15,13 @@ pub table Unlabelled | advice: Str {
 pub fn parse(text: Str) -> Input {
   if spares.parse(text) is some(typed) { return :spare(typed) }
   if text.cut(':') is (label, some(_)) and label.has('/') { fail Unlabelled.bad_label }
-  :ordinary(lines.parse(text) else fail Unlabelled.no_number)
+  typed = lines.parse(text) else fail Unlabelled.no_number
+  if lines.says_lost(text) { :lost(typed) } else { :ordinary(typed) }
 }
 
 pub fn Input.title(self) -> Text {
   match self {
-    :ordinary(typed) => "Line {typed.number}"
+    :ordinary(typed) | :lost(typed) => "Line {typed.number}"
     :spare(typed) => "Spare line {typed.label}"
   }
 }

@@ -16,3 +16,8 @@ test "a label that no set could have is refused" {
   label = each("2-9/3", "8-2/3", "2-2/0", "2-2/51", "0-3/3", "2-?/3", "2/3", "2-5-8/3", "2-8/")
   expect parse("{label}: 4K7A") fails :bad_label
 }
+
+test "only the word marks a line as lost" {
+  expect parse(each("3: lost", " 3 LOST ", "3.Lost.")) is :lost(typed) and typed.number == 3
+  expect parse(each("3: 105T", "3: lost 4K7A", "3: 4K7A lost")) is :ordinary(_)
+}

@@ -68,6 +68,8 @@ pub fn Line.with_check(chain: Chain, number: LineNumber, content: [Symbol]) -> L
 // Groups are always whole, so a character that's dropped or added never goes unnoticed.
 fn is_content_size(size: Int) -> Bool { 0 < size <= max_content_size and size % group_size == 0 }
 
+pub fn Line.has_possible_size(self) -> Bool { is_content_size(@symbols.size - check_size) }
+
 pub fn Line.passes(self, chain: Chain) -> Bool {
   size = @symbols.size - check_size
   if not is_content_size(size) { return false }
@@ -152,4 +154,16 @@ fn parse_number(label: Str) -> LineNumber? {
 pub fn Typed.line(self) -> Line? {
   readable = @marks.filter_map(mark => mark)
   if readable.size == @marks.size { Line { number: @number, symbols: readable } } else { none }
+}
+
+pub fn Line.as_typed(self) -> Typed {
+  claim result.number == @number and result.line() == self
+
+  Typed { number: @number, marks: @symbols.map(symbol => some(symbol)) }
+}
+
+// Whether the text is a line's number and the word "lost".
+pub fn says_lost(text: Str) -> Bool {
+  text.split_in(separators).filter(part => not part.is_empty()) is [_, word]
+    and word.equals_no_case_ascii("lost")
 }

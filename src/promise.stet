@@ -24,17 +24,17 @@ pub fn restore(backup: Storeroom, lost: Storeroom, first_tries: [Typed]) -> Stor
     if not escapes_check(typed, rebuild, lost) { type_in(edit rebuild, typed, backup, lost) }
   }
 
-  for number in rebuild.number_to_ask_for()..lost.lines.size + 1 {
+  for number in rebuild.first_unchecked()..lost.lines.size + 1 {
     invariant is_under_way(rebuild, backup, lost)
     invariant number <= rebuild.next_number()
     invariant not rebuild.storeroom.waiting.any(waiting => waiting == number - 1)
 
-    type_in(edit rebuild, as_typed(lost.lines[number - 1]), backup, lost)
+    type_in(edit rebuild, lost.lines[number - 1].as_typed(), backup, lost)
   }
 
   // If the backup already had every line, she's asked for the last of them.
   if rebuild.last_typed < lost.lines.size {
-    type_in(edit rebuild, as_typed(lost.lines[lost.lines.size - 1]), backup, lost)
+    type_in(edit rebuild, lost.lines[lost.lines.size - 1].as_typed(), backup, lost)
   }
 
   rebuild.finish(lost.lines.size)
@@ -55,16 +55,10 @@ pub fn restore_from_any(backup: Storeroom, notebook: [Line], picked: [Int]) -> S
     }
 
     line = notebook.get(at) else continue
-    _ = rebuild.accept(as_typed(line)) catch _ { continue }
+    _ = rebuild.accept(line.as_typed()) catch _ { continue }
   }
 
   rebuild.finish(notebook.size)
-}
-
-fn as_typed(line: Line) -> Typed {
-  claim result.number == line.number and result.line() == line
-
-  Typed { number: line.number, marks: line.symbols.map(symbol => some(symbol)) }
 }
 
 // Whether this passes its check, though it isn't a line of the notebook.

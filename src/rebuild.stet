@@ -1,13 +1,21 @@
 // A restore that's under way: a backup that's being brought up to date, a line at a time.
+part holding
+
 import bytes { Bytes }
+import time { Date }
 import ./entries
+import ./inputs { Input }
 import ./lines { Line, LineNumber, Typed }
+import ./spares { Label, Spare, spare_size }
 import ./storeroom { Mismatch, Storeroom }
+import ./symbols { Symbol }
 
 pub type Rebuild {
   pub readonly storeroom: Storeroom,
   pub readonly unfinished: List<Line>,  // the start of an entry, which hasn't touched the stock yet
-  pub readonly last_typed: Int = 0,     // the last of the storeroom's lines that she has typed
+  pub readonly last_typed: Int = 0,  // the last of the storeroom's lines that she has typed
+  pub readonly ahead: Map<LineNumber, Slot> = Map(),  // the lines that are lost or held
+  pub readonly spares: Map<Label, Spare> = Map(),
 }
   claim every at, line in @unfinished {
     line.number == @storeroom.lines.size + 1 + at and line.passes(@storeroom.closing.chain)
@@ -21,7 +29,7 @@ pub type Progress =
   | entry_applied
   | entry_dropped  // Its lines pass their own checks, but don't agree with each other.
 
-pub type Fault = skips_ahead | differs_from(Line) | fails_check
+pub type Fault = skips_ahead | differs_from(Line) | fails_check | unreadable | wrong_size
 
 pub fn Rebuild.new(take backup: Storeroom) -> Rebuild {
   claim result.storeroom == backup and result.unfinished.is_empty() and result.last_typed == 0
@@ -36,12 +44,17 @@ pub spec fn Rebuild.known_lines(self) -> [Line] { @storeroom.lines + @unfinished
 
 // A backup may have lines that she hadn't confirmed yet. If they're in the notebook, they come
 // first.
-pub fn Rebuild.number_to_ask_for(self) -> LineNumber {
+pub fn Rebuild.first_unchecked(self) -> LineNumber {
   // She's never asked to skip a line, or to repeat one that she has already typed.
   claim result == @next_number() or @storeroom.waiting.has(result)
   claim if @storeroom.waiting.is_empty() { result == @next_number() }
 
-  if @unfinished.is_empty() { @storeroom.last_confirmed() + 1 } else { @next_number() }
+  is_past_backup = not @unfinished.is_empty() or not @ahead.is_empty()
+  if is_past_backup { @next_number() } else { @storeroom.last_confirmed() + 1 }
+}
+
+pub fn Rebuild.number_to_ask_for(self) -> LineNumber {
+  if @ahead.is_empty() { @first_unchecked() } else { @first_missing() }
 }
 
 pub fn Rebuild.accept(edit self, typed: Typed) -> Progress {
@@ -143,6 +156,7 @@ pub fn Rebuild.accept(edit self, typed: Typed) -> Progress {
     return :entry_dropped
   }
 
+  @ahead.swap_remove(line.number)
   @unfinished.push(line)
   if entries.line_count(@unfinished[0]) is some(count) and @unfinished.size < count {
     return :entry_goes_on

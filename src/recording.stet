@@ -37,7 +37,7 @@ pub fn show_stock(folder: Path) {
 pub fn show_status(folder: Path) {
   match disk.load_lasting(folder) {
     :recording(storeroom) => show_what_is_not_on_paper(storeroom)
-    :restoring(rebuild) => Console.print("A restore is under way.\n{restoring.next_steps(rebuild)}")
+    :restoring(rebuild) => restoring.show_status(rebuild)
   }
 }
 

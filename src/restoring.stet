@@ -3,9 +3,10 @@ import error
 import io
 import ./backups
 import ./disk
+import ./inputs { Input }
 import ./keyboard
-import ./lines { Typed }
-import ./rebuild { Fault, Progress, Rebuild }
+import ./lines { LineNumber, Typed }
+import ./rebuild { Event, Fault, Rebuild }
 import ./slips
 import ./storeroom { Storeroom }
 
@@ -29,76 +30,109 @@ pub fn next_steps(rebuild: Rebuild) -> Text {
     + "When it has no more lines, use `finish` with the number of its last one."
 }
 
+pub fn show_status(rebuild: Rebuild) {
+  Console.print("A restore is under way.")
+  lost = rebuild.lost_lines()
+  if not lost.is_empty() { Console.print("Lost lines: {listed(lost)}") }
+  for label, _ in rebuild.spares {
+    covered = lost.filter(number => label.covers(number))
+    if covered.size >= 2 {
+      Console.print(
+        "Spare line {label} can't help, as it covers two or more lost lines: {listed(covered)}"
+      )
+    }
+  }
+
+  Console.print(next_steps(rebuild))
+}
+
+fn listed(numbers: [LineNumber]) -> Text { numbers.map(number => "{number}").join(", ") }
+
 // Each line is saved before it's answered, so this can be stopped at any moment and run again.
 pub fn replay(folder: Path) {
-  claim before announce(_, _, _) { last disk.change_rebuild returned _ }
+  claim before announce(_, _) { last disk.change_rebuild returned _ }
 
   var rebuild = disk.load_rebuild(folder), input = io.stdin()
   if keyboard.is_person() {
     keyboard.say(
-      "Type each line with its number, and ? where you can't read it. An empty line stops."
+      "Type each line with its number, and ? where you can't read it. An empty line stops.\n"
+        + "If a line is gone, type its number and `lost`. Spare lines may come at any time."
     )
   }
 
-  while keyboard.next_line(edit input, "{rebuild.number_to_ask_for()}") is some(entered) {
-    :ordinary(typed) = entered else {
-      keyboard.flag("Spare lines can't be used in a restore yet.")
-      continue
-    }
-
-    var progress = Progress.already_known
+  // Marking one of the backup's lines as lost changes nothing, but she can't be kept at its prompt.
+  var past_torn = 1
+  while keyboard.next_line(edit input, "{max(rebuild.number_to_ask_for(), past_torn)}")
+      is some(entered) {
+    var events = List<Event>()
     rebuild = disk.change_rebuild(
       folder,
-      (edit saved) => progress = saved.accept(typed),
+      (edit saved) => events = saved.replay(entered),
     ) catch Fault(fault) {
-      keyboard.flag(explain(fault, typed, disk.load_rebuild(folder)))
+      keyboard.flag(explain(fault, entered, disk.load_rebuild(folder)))
       continue
     }
 
-    announce(progress, typed, rebuild)
+    for event in events { announce(event, rebuild) }
+    if entered is :lost(typed) and typed.number <= rebuild.storeroom.lines.size {
+      past_torn = max(past_torn, typed.number + 1)
+    }
   }
 
   keyboard.say(next_steps(rebuild))
 }
 
-fn announce(progress: Progress, typed: Typed, rebuild: Rebuild) {
-  match progress {
-    :already_known => keyboard.say("Line {typed.number} is already here, and isn't counted again.")
-    :entry_goes_on => keyboard.say("Line {typed.number} is right. Its entry goes on.")
-    :entry_applied => keyboard.say(
-      "Line {typed.number} is right. The stock is back to the closing on {rebuild.storeroom.closing.date}."
-    )
-    :entry_dropped => keyboard.flag(
-      "Line {typed.number} doesn't agree with the rest of its entry, so none of that is counted. "
+// `rebuild` is as the last event left it. Only that one can be a failure or a dropped entry.
+fn announce(event: Event, rebuild: Rebuild) {
+  match event {
+    :checked(number, :already_known, _) =>
+      keyboard.say("Line {number} is already here, and isn't counted again.")
+    :checked(number, :entry_goes_on, _) =>
+      keyboard.say("Line {number} is right. Its entry goes on.")
+    :checked(number, :entry_applied, date) =>
+      keyboard.say("Line {number} is right. The stock is back to the closing on {date}.")
+    :checked(number, :entry_dropped, _) => keyboard.flag(
+      "Line {number} doesn't agree with the rest of its entry, so none of that is counted. "
         + "Type it again from line {rebuild.next_number()}."
     )
+    :marked_lost(number) => keyboard.say("Line {number} is lost.")
+    :held(entered) => keyboard.say("{entered.title()} is held.")
+    :failed(fault, typed) => keyboard.flag(explain(fault, :ordinary(typed), rebuild))
   }
 }
 
-fn explain(fault: Fault, typed: Typed, rebuild: Rebuild) -> Text {
-  // She may mean the next line, or be repeating one of its entry.
-  chain = rebuild.storeroom.closing.chain
-  is_repeat = rebuild.unfinished.any(line => line.number == typed.number)
-  guess = slips.guess(typed, rebuild.next_number(), chain)
-    else if is_repeat { slips.guess(typed, typed.number, chain) } else { none }
-  if guess is some(likely) {
+fn explain(fault: Fault, entered: Input, rebuild: Rebuild) -> Text {
+  if entered is :ordinary(typed) and likely_slip(typed, rebuild) is some(likely) {
     return "Line {typed.number} fails its check. Most likely {likely.slip.description}.\n"
       + "If this could be what was meant, correct the notebook and type it in:\n"
       + slips.point_out(likely.line, typed)
   }
 
   match fault {
-    :skips_ahead => "Line {rebuild.next_number()} is missing: that was line {typed.number}."
-    :differs_from(line) =>
+    :skips_ahead =>
+      "Line {rebuild.first_missing()} is missing: that was {entered.title().lower_ascii()}."
+    :differs_from(line) => {
+      :ordinary(typed) = entered else panic("only an ordinary line is compared")
       "There is already a different line {line.number}. If it's only a slip, correct the notebook "
         + "and type it in:\n{slips.point_out(line, typed)}\n"
         + "Otherwise the backup is from another notebook, or has a line that was later given up. "
         + "In that last case, begin again with `restore BACKUP --replace --up-to {line.number - 1}`."
+    }
     :fails_check =>
-      "Line {typed.number} fails its check, and no single slip explains it. Compare every "
+      "{entered.title()} fails its check, and no single slip explains it. Compare every "
         + "character, and make sure that it's the right line of the right notebook."
         + how_to_check_backup(rebuild)
+    :unreadable => "{entered.title()} can't be held with a character that can't be read."
+    :wrong_size => "{entered.title()} can't be held: it has too many characters, or too few."
   }
+}
+
+fn likely_slip(typed: Typed, rebuild: Rebuild) -> slips.Guess? {
+  // She may mean the next line, or be repeating one of its entry.
+  chain = rebuild.storeroom.closing.chain
+  is_repeat = rebuild.unfinished.any(line => line.number == typed.number)
+  slips.guess(typed, rebuild.next_number(), chain)
+    else if is_repeat { slips.guess(typed, typed.number, chain) } else { none }
 }
 
 // Every new line fails its check if the backup has lines that aren't the notebook's.
@@ -147,6 +181,6 @@ fn why_not_finished(rebuild: Rebuild, last: Int) -> LogLine {
     return "Type line {last} into `replay`, to check the backup against it. If it's lost, add --without-notebook."
   }
 
-  missing = rebuild.number_to_ask_for()
+  missing = rebuild.first_unchecked()
   "Line {missing} is missing. Use `replay`, or give up all after {reached} by `finish {reached}`."
 }

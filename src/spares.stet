@@ -21,6 +21,10 @@ pub Label is Shown {
   fn text(self) -> Text { "{@first}-{@last}/{@step}" }
 }
 
+pub fn Label.covers(self, number: Int) -> Bool {
+  @first <= number <= @last and (number - @first) % @step == 0
+}
+
 pub fn Label.numbers(self) -> List<LineNumber> {
   List.filled_by((@last - @first) / @step + 1, at => @first + at * @step)
 }
@@ -36,6 +40,8 @@ pub fn SpareSet.labels(self) -> List<Label> {
 }
 
 pub data Spare { label: Label, symbols: List<Symbol> } where symbols.size == spare_size
+
+pub Spare is Bytes
 
 pub Spare is Shown {
   fn text(self) -> Text {

@@ -1,0 +1,167 @@
+// Restores from a notebook that has lost some of its lines.
+import server/scenarios { check_all_or_nothing, check_concurrent, run_command, start_command }
+import ./shop {
+  back_up, close_day, in_stocked_shop, miscopied, on_new_computer, refusal, run, run_all,
+  torn_notebook, torn_spares, type_line,
+}
+
+const last_stock =
+  "beans      16\ngarri     255\npalm oil   21\nrice       30\nsalt       90\nsugar      48\n"
+
+fn line(number: Int) -> Text { torn_notebook[number - 1] }
+
+fn replay(typed: [Text]) -> Text { run("replay", typed.join("\n")) }
+
+// Types lines that have to be flagged, and returns what was printed.
+fn flagged(typed: [Text]) -> Text {
+  outcome = run_command("replay", input: typed.join("\n"))
+  expect outcome.exit_code == 1 and outcome.stderr.contains("Stopped")
+  outcome.stdout
+}
+
+fn asking_for(number: Int) -> Text {
+  "Use `replay` to type in the notebook from line {number}.\n"
+    + "When it has no more lines, use `finish` with the number of its last one.\n"
+}
+
+// Lines 1 to 3 are accepted, and line 4 is lost.
+fn with_line_4_lost(scene: fn()) {
+  on_new_computer(() => {
+    run_all(["restore"])
+    _ = replay([line(1), line(2), line(3), "4: lost"])
+    scene()
+  })
+}
+
+test "lines after a lost one are held, and are checked in order once it turns up" with scenarios {
+  with_line_4_lost(() => {
+    expect replay([line(5), line(6), "7: lost", line(8)])
+      == "Line 5 is held.\nLine 6 is held.\nLine 7 is lost.\nLine 8 is held.\n{asking_for(9)}"
+    expect run("status") == "A restore is under way.\nLost lines: 4, 7\n{asking_for(9)}"
+
+    expect replay([line(4)])
+      == "Line 4 is right. Its entry goes on.\n"
+        + "Line 5 is right. The stock is back to the closing on 2027-01-05.\n"
+        + "Line 6 is right. The stock is back to the closing on 2027-01-06.\n{asking_for(9)}"
+    _ = replay([line(7)])
+    run_all(["finish 8"])
+    expect run("stock") == last_stock
+  })
+}
+
+test "a line that skips, or can't be a line, is flagged and changes nothing" with scenarios {
+  with_line_4_lost(() => {
+    _ = replay([line(5), torn_spares[0]])
+    before = scenarios.read_file_bytes(shop.working_file)
+    (input, complaint) = each(
+      (line(7), "Line 6 is missing: that was line 7."),
+      ("7: lost", "Line 6 is missing: that was line 7."),
+      (miscopied(line(4), 9), "Line 4 fails its check."),
+      ("5: J9JR F?KJ", "Line 5 can't be held with a character that can't be read."),
+      ("6: 4207 2A51 FY95 3JC", "Line 6 can't be held: it has too many"),
+      ("6: 4207", "Line 6 can't be held: it has too many"),
+      ("6: {"4207".repeat(7)}", "Line 6 can't be held: it has too many"),
+      (torn_spares[0].replace("X", "?"), "Spare line 1-7/3 can't be held with a character"),
+      ("3-6/3: 4KNM 2W7R 75PY N0MA", "Spare line 3-6/3 can't be held: it has too many"),
+    )
+    expect flagged([input]).starts_with(complaint)
+    expect scenarios.read_file_bytes(shop.working_file) == before
+  })
+}
+
+test "typing a lost or held line again replaces it, but an accepted one can't be lost"
+    with scenarios {
+  with_line_4_lost(() => {
+    _ = replay(["5: lost", line(6), miscopied(line(7), 9)])
+    expect replay([line(5), "6: lost", line(7), "3: lost"])
+      == "Line 5 is held.\nLine 6 is lost.\nLine 7 is held.\n"
+        + "Line 3 is already here, and isn't counted again.\n{asking_for(8)}"
+    expect run("status").contains("Lost lines: 4, 6\n")
+    expect replay([line(4), line(6)])
+      .ends_with("Line 7 is right. Its entry goes on.\n{asking_for(8)}")
+  })
+}
+
+test "a held line that fails is asked for again, and the later ones stay held" with scenarios {
+  with_line_4_lost(() => {
+    _ = replay([line(5), miscopied(line(6), 9), line(7)])
+    said = flagged([line(4)])
+    expect said.contains("2027-01-05.\nLine 6 fails its check. Most likely one character is wrong.")
+    expect run("status") == "A restore is under way.\n{asking_for(6)}"
+    expect flagged([line(8)]) == "Line 6 is missing: that was line 8.\n"
+    expect replay([line(7)]) == "Line 7 is held.\n{asking_for(6)}"
+    expect replay([line(6)]).ends_with("Line 7 is right. Its entry goes on.\n{asking_for(8)}")
+  })
+}
+
+test "a held line that disagrees with its entry drops it, and the later ones stay held"
+    with scenarios {
+  in_stocked_shop(() => {
+    other_notebook = close_day()
+    run_all(["restore --replace"])
+    _ = replay(["1: lost", other_notebook[1], line(3), line(4)])
+    expect flagged([line(1)]).ends_with("Type it again from line 1.\n")
+    expect replay([line(1), line(2), line(3)])
+      .ends_with("Line 4 is right. Its entry goes on.\n{asking_for(5)}")
+  })
+}
+
+test "a restore can't finish past a lost line, but can give up before it" with scenarios {
+  with_line_4_lost(() => {
+    _ = replay([line(5), line(6), torn_spares[1]])
+    expect run_command("finish {each(4, 5, 6)} {each("", "--without-notebook")}")
+      == refusal("Line 4 is missing. Use `replay`, or give up all after 3 by `finish 3`.")
+    expect run("finish 3")
+      .ends_with("after 3, cross them out.\nCross out any spare line that covers them, too.\n")
+    expect run("status").starts_with("Lines to copy and confirm: 0\nLines with no spare: 3\n")
+  })
+}
+
+test "status says when a spare line covers two lost lines" with scenarios {
+  with_line_4_lost(() => {
+    _ = replay([line(5), "6: lost", "7: lost", line(8)] + torn_spares)
+    expect run("status")
+      == "A restore is under way.\nLost lines: 4, 6, 7\n"
+        + "Spare line 1-7/3 can't help, as it covers two or more lost lines: 4, 7\n{asking_for(9)}"
+  })
+}
+
+test "she isn't kept at the prompt for a lost line that the backup has" with scenarios {
+  in_stocked_shop(() => {
+    monday = close_day()
+    run_all(["restore {back_up()} --replace"])
+    typing = start_command("replay", has_terminal: true)
+    type_line(typing, "1: lost", "(line 2) ")
+    type_line(typing, monday[1], "(line 3) ")
+    run_all(["finish 2"])
+    expect close_day() == monday[..1]
+  })
+}
+
+test "whatever fails, a restore keeps all that it called lost or held" with scenarios {
+  with_line_4_lost(() => {
+    typed = [line(5), line(6), "7: lost", torn_spares[0]].join("\n")
+    said = simulate(() => run_command("replay", input: typed)).stdout
+    scenarios.power_loss()
+
+    status = run("status")
+    answered = said.count(" is held.") + said.count(" is lost.")
+    expect [5, 6, 7, 8].any(
+      next => next >= min(5 + answered, 8) and status.ends_with(asking_for(next))
+    )
+    expect status.contains(if answered >= 3 { "Lost lines: 4, 7\n" } else { "Lost lines: 4" })
+    expect answered < 4 or status.contains("Spare line 1-7/3 can't help")
+  })
+}
+
+test "lines that are held from two windows at once are both kept" with scenarios {
+  with_line_4_lost(
+    () => check_concurrent(
+      "replay",
+      "replay",
+      reads: ["status"],
+      first_input: each(line(4), "6: lost"),
+      second_input: "5: lost",
+    )
+  )
+}
