@@ -8,12 +8,16 @@ pub type Event =
   | checked(LineNumber, Progress, closed_on: Date)
   | marked_lost(LineNumber)
   | held(Input)
+  | rebuilt(Line)
   | failed(Fault, Typed)  // A held line's turn came, and it's no longer held.
 
 // Takes what she typed, and then every line whose turn that brings.
 pub fn Rebuild.replay(edit self, input: Input) -> List<Event> {
   var events: List<Event> = [@enter(input)]
-  while @next_in_turn() is some(line) { events.push(@check_in_turn(line)) }
+  while @next_in_turn() is some(line) {
+    if @is_lost(line.number) { events.push(:rebuilt(line)) }
+    events.push(@check_in_turn(line))
+  }
 
   events
 }
@@ -65,9 +69,44 @@ fn Rebuild.check(edit self, typed: Typed) -> Event {
 
 // The next line, if she doesn't have to type it.
 pub fn Rebuild.next_in_turn(self) -> Line? {
-  :held(symbols) = try @ahead.get(@next_number()) else return none
-  Line { number: @next_number(), symbols }
+  number = @next_number()
+  if not @is_lost(number) { return @line_in_hand(number) }
+
+  // Sets can overlap, so one spare line may do what another can't.
+  for spare in @usable_spares() {
+    others = @lines_in_hand(spare.label)
+    if spare.work_out(number, others, @storeroom.closing.chain) is some(line) { return line }
+  }
+
+  none
 }
+
+// The spare lines that cover the next line, if it's lost, and have all their other lines.
+pub fn Rebuild.usable_spares(self) -> List<Spare> {
+  lost = @next_number()
+  if not @is_lost(lost) { return [] }
+
+  // A mistyped label could cover more lines than can be listed, so its last is looked at first.
+  @spares.values().filter(
+    spare => spare.label.covers(lost)
+      and @ahead.has(spare.label.last)
+      and spare.label.numbers().all(number => number == lost or @line_in_hand(number) is not none)
+  )
+}
+
+fn Rebuild.lines_in_hand(self, label: Label) -> List<Line> {
+  label.numbers().filter_map(number => @line_in_hand(number))
+}
+
+// Returns that line if it's accepted or held.
+fn Rebuild.line_in_hand(self, number: LineNumber) -> Line? {
+  if number <= @storeroom.lines.size { return @storeroom.lines[number - 1] }
+  if number < @next_number() { return @unfinished[number - @storeroom.lines.size - 1] }
+  :held(symbols) = try @ahead.get(number) else return none
+  Line { number, symbols }
+}
+
+pub fn Rebuild.is_lost(self, number: LineNumber) -> Bool { @ahead.get(number) is some(:lost) }
 
 pub fn Rebuild.check_in_turn(edit self, line: Line) -> Event {
   @ahead.swap_remove(line.number)

@@ -61,11 +61,11 @@ pub fn replay(folder: Path) {
   }
 
   // Marking one of the backup's lines as lost changes nothing, but she can't be kept at its prompt.
-  var past_torn = 1
+  var past_torn = 1, put_off: Text? = none
   while keyboard.next_line(edit input, "{max(rebuild.number_to_ask_for(), past_torn)}")
       is some(entered) {
     var events = List<Event>()
-    rebuild = disk.change_rebuild(
+    changed = disk.change_rebuild(
       folder,
       (edit saved) => events = saved.replay(entered),
     ) catch Fault(fault) {
@@ -73,12 +73,21 @@ pub fn replay(folder: Path) {
       continue
     }
 
+    is_repeat = changed.ahead == rebuild.ahead and changed.spares == rebuild.spares
+    rebuild = changed
     for event in events { announce(event, rebuild) }
     if entered is :lost(typed) and typed.number <= rebuild.storeroom.lines.size {
       past_torn = max(past_torn, typed.number + 1)
     }
+
+    // An exact repeat doesn't stop piped lines, since the correction may be further on.
+    put_off = why_not_rebuilt(rebuild)
+    if (keyboard.is_person() or not is_repeat) and put_off.take() is some(why) {
+      keyboard.flag(why)
+    }
   }
 
+  if put_off is some(why) { keyboard.flag(why) }
   keyboard.say(next_steps(rebuild))
 }
 
@@ -97,8 +106,21 @@ fn announce(event: Event, rebuild: Rebuild) {
     )
     :marked_lost(number) => keyboard.say("Line {number} is lost.")
     :held(entered) => keyboard.say("{entered.title()} is held.")
+    :rebuilt(line) =>
+      keyboard.say("Line {line.number} is rebuilt. Write it in the notebook:\n  {line}")
     :failed(fault, typed) => keyboard.flag(explain(fault, :ordinary(typed), rebuild))
   }
+}
+
+// Any spare line that's still usable has been tried, and gave a line that fails its check.
+fn why_not_rebuilt(rebuild: Rebuild) -> Text? {
+  lost = rebuild.next_number()
+  complaints = rebuild.usable_spares().map(spare => {
+    held = spare.label.numbers().filter(number => number > lost).map(number => "{number}, ")
+    "Line {lost} can't be rebuilt. Check these: {held.join("")}{spare.label}"
+  })
+
+  if complaints.is_empty() { none } else { complaints.join("\n") }
 }
 
 fn explain(fault: Fault, entered: Input, rebuild: Rebuild) -> Text {

@@ -4,7 +4,7 @@
 //
 // Notebooks outlive this program's versions, so nothing about how one is written may change.
 import bytes { Bytes }
-import ./lines { Line, LineNumber, check_size, max_content_size }
+import ./lines { Chain, Line, LineNumber, check_size, group_size, max_content_size }
 import ./symbols { Symbol, base }
 
 pub const spare_size = max_content_size + check_size
@@ -60,6 +60,22 @@ pub fn Spare.of(label: Label, notebook: [Line]) -> Spare {
 
   covered = label.numbers().map(number => notebook[number - 1])
   Spare { label, symbols: List.filled_by(spare_size, place => total_at(covered, place) % base) }
+}
+
+// Returns the lost line, given the others that this covers, or none unless it passes its check.
+pub fn Spare.work_out(self, lost: LineNumber, others: [Line], chain: Chain) -> Line? {
+  padded: List<Symbol> = List.filled_by(spare_size, place => {
+    (@symbols[place] - total_at(others, place)).floor_mod(base)
+  })
+
+  // Nothing says how long it was, and a line may itself end in 0000, so the check has to tell.
+  for groups in 1..=spare_size / group_size {
+    size = groups * group_size
+    line = Line { number: lost, symbols: padded[..size] }
+    if padded[size..].all(symbol => symbol == 0) and line.passes(chain) { return line }
+  }
+
+  none
 }
 
 // A spare line as it was typed, with none for each character that couldn't be read.

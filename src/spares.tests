@@ -31,3 +31,23 @@ test "a set covers each line of its run once" {
   expect set.labels().flat_map(label => label.numbers()).sorted()
     == List.filled_by(set.last - 4, at => 5 + at)
 }
+
+test "a line of any length is worked out" (content: [Symbol; 20]) {
+  line = Line.with_check([7; 32], 2, content[..each(4, 8, 12, 16, 20)])
+  spare = Spare.of(Label { first: 1, last: 2, step: 1 }, [notebook()[0], line])
+  expect spare.work_out(2, notebook()[..1], [7; 32]) == line
+}
+
+test "a check group of 0000 isn't taken for padding" {
+  line = Line.with_check([7; 32], 1, [2, 3, 23, 19])
+  expect "{line}".ends_with(" 0000")
+  expect Spare.of(Label { first: 1, last: 1, step: 1 }, [line]).work_out(1, [], [7; 32]) == line
+}
+
+test "a slip anywhere in a spare line is noticed, even in the lost line's padding" {
+  line = Line.with_check([7; 32], 1, [1, 2, 3, 4])
+  var spare = Spare.of(Label { first: 1, last: 1, step: 1 }, [line])
+  place = each(0..spare_size)
+  spare.symbols[place] = (spare.symbols[place] + 1) % base
+  expect spare.work_out(1, [], [7; 32]) is none
+}

@@ -165,3 +165,107 @@ test "lines that are held from two windows at once are both kept" with scenarios
     )
   )
 }
+
+test "the ticket's torn notebook is restored, and gets its spare lines again" with scenarios {
+  on_new_computer(() => {
+    expect run("restore") == asking_for(1)
+    slip = "6: 4277 2A51 FY95 3JC3"
+    torn: List<Text> = [line(1), line(2), "3: lost", "4: lost", "5: lost", slip, line(7), line(8)]
+    expect flagged(torn + torn_spares) == """
+      Line 1 is right. Its entry goes on.
+      Line 2 is right. Its entry goes on.
+      Line 3 is lost.
+      Line 4 is lost.
+      Line 5 is lost.
+      Line 6 is held.
+      Line 7 is held.
+      Line 8 is held.
+      Spare line 1-7/3 is held.
+      Spare line 2-8/3 is held.
+      Spare line 3-6/3 is held.
+      Line 3 can't be rebuilt. Check these: 6, 3-6/3
+
+      """
+    expect replay([line(6)]) == """
+      Line 6 is held.
+      Line 3 is rebuilt. Write it in the notebook:
+        3: 0HND 0H2Q Q6DR JD87
+      Line 3 is right. The stock is back to the closing on 2027-01-04.
+      Line 4 is rebuilt. Write it in the notebook:
+        4: H021 KN60 JY13 3JE2 KD1N 8VM1
+      Line 4 is right. Its entry goes on.
+      Line 5 is rebuilt. Write it in the notebook:
+        5: J9JR F9KJ
+      Line 5 is right. The stock is back to the closing on 2027-01-05.
+      Line 6 is right. The stock is back to the closing on 2027-01-06.
+      Line 7 is right. Its entry goes on.
+      Line 8 is right. The stock is back to the closing on 2027-01-07.
+      {asking_for(9)}
+      """
+    expect run("finish 8") == """
+      Restored. The storeroom has 6 items and goes up to line 8, closed on 2027-01-07.
+      Record again whatever moved after that.
+      If the notebook has any lines after 8, cross them out.
+      Cross out any spare line that covers them, too.
+
+      """
+    expect run("stock") == last_stock
+
+    heading = "Copy this into the notebook, then type it back with `confirm`:\n\n"
+    expect run("spare 3") == "{heading}{torn_spares.join("\n")}\n"
+    outcome =
+      run_command("confirm", input: "{torn_spares[2]}\n1-7/3: nenm x8or 48a8 68ve pmy9 wg59\n")
+    expect outcome.stdout == "Spare line 3-6/3 is right.\nSpare line 1-7/3 is right.\n"
+    expect outcome.exit_code == 1 and outcome.stderr.contains("2-8/3")
+    expect run("close") == "{heading}{torn_spares[1]}\n"
+  })
+}
+
+test "any three neighbouring lines come back, whether the spare lines are first or last"
+    with scenarios {
+  on_new_computer(() => {
+    run_all(["restore"])
+    first = each(1..=6)
+    torn = List.filled_by(8, at => if first <= at + 1 < first + 3 {
+      "{at + 1}: lost"
+    } else {
+      line(at + 1)
+    })
+
+    said = replay(each(torn + torn_spares, torn_spares + torn))
+    expect shop.notebook_lines(said) == torn_notebook[first - 1..first + 2]
+    run_all(["finish 8"])
+    expect run("stock") == last_stock
+  })
+}
+
+test "a notebook that can't be rebuilt can be corrected, and piped again from its start"
+    with scenarios {
+  with_line_4_lost(() => {
+    torn: List<Text> = [line(3), "4: lost", line(5), line(6), line(7)]
+    complaint = "Line 4 can't be rebuilt. Check these: 7, 1-7/3\n"
+    for _ in 0..2 {
+      said = flagged(torn + [miscopied(torn_spares[0], 9)])
+      expect said.ends_with("Spare line 1-7/3 is held.\n{complaint}") and said.count(complaint) == 1
+    }
+
+    expect flagged([line(8)]) == "Line 8 is held.\n{complaint}"
+    expect replay(torn + [torn_spares[0]]).contains("Line 8 is right.")
+  })
+}
+
+test "a spare line that's wrong or can't help doesn't get in the way of another" with scenarios {
+  with_line_4_lost(() => {
+    far = torn_spares[0].replace("1-7/3", "1-9223372036854775807/1")
+    expect flagged([far, torn_spares[0].replace("1-7/3", "4-4/3")])
+      .ends_with("Line 4 can't be rebuilt. Check these: 4-4/3\n")
+    expect replay([line(4).replace("4:", "4-4/2:")]).contains("Line 4 is right.")
+  })
+}
+
+test "whatever fails, lines are rebuilt and applied together or not at all" with scenarios {
+  with_line_4_lost(() => {
+    _ = replay([line(5), line(6), line(7)])
+    check_all_or_nothing("replay", input: torn_spares[0], reads: ["status"])
+  })
+}
