@@ -150,3 +150,39 @@ test "every backup, with the lines that follow it, gives back every quantity" (s
     expect restored.closing == room.closing and restored.waiting.is_empty()
   }
 }
+
+type SetSize = Int where 1 <= it <= 5
+data TradingDay { new_item: Good?, delivered: stock.Amount, ends_week: Bool }
+type Season = List<TradingDay> where it.size <= 8
+
+fn Rebuild.type_text(edit self, text: Str) { _ = @replay(inputs.parse(text)) }
+
+test "with sets of N, any N neighbouring lines can be lost, whichever backup is used" (
+  season: Season,
+  size: SetSize,
+) {
+  var room = two_days(), backups: List<Storeroom> = [Storeroom.new(), room]
+  for at, today in season {
+    if today.new_item is some(good) { room.move("{good.label} {at}", :listed) }
+    room.move("palm oil", :counted(today.delivered))
+    if today.ends_week { _ = room.add_spares(size) }
+    backups.push(room)
+    room.close(day)
+  }
+
+  _ = room.add_spares(size)
+  last = room.lines.size
+  for backup in backups.filter(backup => backup.lines.size < last) {
+    for first_lost in 1..=last {
+      var rebuild = Rebuild(backup)
+      for line in room.lines {
+        is_lost = first_lost <= line.number < first_lost + size
+        rebuild.type_text(if is_lost { "{line.number}: lost" } else { "{line}" })
+      }
+
+      for spare in room.spares_to_copy() { rebuild.type_text("{spare}") }
+      restored = rebuild.finish(last) else panic("every line is back")
+      expect restored.stock == room.stock and restored.lines == room.lines
+    }
+  }
+}

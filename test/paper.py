@@ -66,3 +66,15 @@ def read_stock(notebook):
 
     assert not content
     return stock
+
+
+def spare_lines(notebook, first, step):
+    """Makes the set for the lines from `first` to the notebook's end."""
+    made = []
+    for start in range(first, min(first + step, len(notebook) + 1)):
+        covered = range(start, len(notebook) + 1, step)
+        rows = [notebook[at - 1].split(": ")[1].replace(" ", "").ljust(24, "0") for at in covered]
+        sums = "".join(ALPHABET[sum(map(ALPHABET.index, place)) % 29] for place in zip(*rows))
+        groups = " ".join(sums[at:at + 4] for at in range(0, 24, 4))
+        made.append(f"{start}-{covered[-1]}/{step}: {groups}")
+    return made
