@@ -25,13 +25,17 @@ pub type Storeroom {
   // The stock never differs from the lines without a movement to bring on the next entry.
   claim if @movements.is_empty() { @stock == @closing.stock }
 
-  // A line that has been shown never changes.
-  claim every method { @lines.starts_with(old @lines) }
+  // A line that has been shown never changes, and nor does a spare line that's made from it.
+  claim every method {
+    @lines.starts_with(old @lines) and @sets.starts_with(old @sets)
+  }
 
   // A line waits to be copied until it has been confirmed.
   claim every method except [confirm] {
     every number in old @waiting { @waiting.has(number) }
   }
+
+  claim every method except [confirm_spare] { @waiting_spares.starts_with(old @waiting_spares) }
 
   // Whatever she does, the storeroom follows from what it was. `catch_up` is only for a restore.
   claim every method except [catch_up] { @follows(old self) }
@@ -123,6 +127,16 @@ pub fn Storeroom.lines_with_no_spare(self) -> Int { @lines.size - (@sets.last()?
 
 // Makes a set for the lines that no set covers yet, or returns false if there are none.
 pub fn Storeroom.add_spares(edit self, step: Step) -> Bool {
+  spec covered = (old @sets).last()?.last else 0
+  claim result == (covered < @lines.size)
+  claim self == Storeroom { ..old self, sets: @sets, waiting_spares: @waiting_spares }
+  claim if result {
+    set = SpareSet { first: covered + 1, last: @lines.size, step }
+    @sets == old @sets + [set] and @waiting_spares == old @waiting_spares + set.labels()
+  } else {
+    self == old self
+  }
+
   uncovered = @lines_with_no_spare()
   if uncovered == 0 { return false }
 
@@ -133,6 +147,9 @@ pub fn Storeroom.add_spares(edit self, step: Step) -> Bool {
 }
 
 pub fn Storeroom.spares_to_copy(self) -> List<Spare> {
+  claim result.size == @waiting_spares.size
+  claim every at, label in @waiting_spares { result[at] == Spare.of(label, @lines) }
+
   @waiting_spares.map(label => Spare.of(label, @lines))
 }
 
@@ -165,6 +182,17 @@ pub fn Storeroom.confirm(edit self, typed: Typed) {
 pub type SpareMismatch = no_such_spare | differs_from(Spare)
 
 pub fn Storeroom.confirm_spare(edit self, typed: TypedSpare) {
+  // It takes every character of one of her spare lines, and ends the wait for that one alone.
+  claim succeeds
+    == (@sets.any(set => set.labels().has(typed.label))
+      and typed.marks == Spare.of(typed.label, @lines).symbols.map(symbol => some(symbol)))
+  claim if fails { self == old self }
+  claim if succeeds {
+    @waiting_spares == (old @waiting_spares).filter(label => label != typed.label)
+  }
+
+  claim self == Storeroom { ..old self, waiting_spares: @waiting_spares }
+
   if not @sets.any(set => set.labels().has(typed.label)) { fail SpareMismatch.no_such_spare }
   spare = Spare.of(typed.label, @lines)
   if typed.marks != spare.symbols.map(symbol => some(symbol)) {
@@ -218,6 +246,7 @@ pub fn Storeroom.up_to(self, last: Int) -> Storeroom {
   claim result.lines.is_prefix_of(@lines.first_items(last)) and result.follows(Storeroom.new())
   claim result.movements.is_empty()
   claim result.waiting == @waiting.filter(number => number <= result.lines.size)
+  claim result.sets == @sets.filter(set => set.last <= result.lines.size)
 
   // No entry that ends by that line is left out.
   claim if @lines.get(result.lines.size) is some(next) {
