@@ -13,16 +13,79 @@ pub type Event =
 
 // Takes what she typed, and then every line whose turn that brings.
 pub fn Rebuild.replay(edit self, input: Input) -> List<Event> {
+  claim if fails { identical(self, old self) }
+
+  // The stock only changes by whole entries that pass every check, whatever was held or rebuilt.
+  claim if (old self).is_within_entry() {
+    @is_within_entry() and @has_caught_up_from(old @storeroom)
+  }
+
   var events: List<Event> = [@enter(input)]
   while @next_in_turn() is some(line) {
+    invariant if (old self).is_within_entry() {
+      @is_within_entry() and @has_caught_up_from(old @storeroom)
+    }
+
+    spec before = @storeroom
     if @is_lost(line.number) { events.push(:rebuilt(line)) }
     events.push(@check_in_turn(line))
+    prove if (old self).is_within_entry() { @storeroom.follows(old @storeroom) } by {
+      storeroom.backups_stay_good(old @storeroom, before, @storeroom)
+    }
   }
 
   events
 }
 
+// The unfinished entry needs more lines, as it does in any restore that this program began.
+pub spec fn Rebuild.is_within_entry(self) -> Bool {
+  @unfinished.is_empty()
+    or (entries.line_count(@unfinished[0]) is some(count) and @unfinished.size < count)
+}
+
+pub spec fn Rebuild.has_caught_up_from(self, before: Storeroom) -> Bool {
+  @storeroom.follows(before)
+    and @storeroom.stock
+      == if @storeroom.lines.size == before.lines.size {
+        before.stock
+      } else {
+        @storeroom.closing.stock
+      }
+}
+
 pub fn Rebuild.enter(edit self, input: Input) -> Event {
+  claim if fails { identical(self, old self) }
+
+  // A line that skips one is flagged.
+  claim if input is :ordinary(typed) | :lost(typed) and (old self).would_skip(typed.number) {
+    fails
+  }
+
+  // What's called lost or held is kept, and that's all that changes.
+  claim if succeeds and result is :marked_lost(_) | :held(_) {
+    @storeroom == old @storeroom
+      and @unfinished == old @unfinished
+      and @last_typed == old @last_typed
+      and match input {
+        :ordinary(typed) =>
+          typed.line() is some(line) and @ahead.get(line.number) == :held(line.symbols)
+        :lost(typed) => @is_lost(typed.number)
+        :spare(typed) => @spares.get(typed.label) is some(spare)
+          and spare.symbols == typed.marks.filter_map(mark => mark)
+      }
+  }
+
+  // No other line stops being lost or held.
+  claim every number: LineNumber {
+    (input is :ordinary(typed) | :lost(typed) and typed.number == number)
+      or @ahead.get(number) == (old @ahead).get(number)
+  }
+
+  claim every label: Label {
+    (input is :spare(typed) and typed.label == label)
+      or @spares.get(label) == (old @spares).get(label)
+  }
+
   match input {
     :ordinary(typed) => {
       if typed.number <= @next_number() { return @check(typed) }
@@ -53,6 +116,9 @@ pub fn Rebuild.enter(edit self, input: Input) -> Event {
 
 // The first line that isn't accepted, held or lost.
 pub fn Rebuild.first_missing(self) -> LineNumber {
+  claim result >= @next_number() and not @ahead.has(result)
+  claim every number in @next_number()..result { @ahead.has(number) }
+
   var number = @next_number()
   while @ahead.has(number) { number += 1 }
   number
@@ -69,6 +135,12 @@ fn Rebuild.check(edit self, typed: Typed) -> Event {
 
 // The next line, if she doesn't have to type it.
 pub fn Rebuild.next_in_turn(self) -> Line? {
+  claim if result is some(line) {
+    line.number == @next_number()
+      and (@ahead.get(line.number) == :held(line.symbols)
+        or (@is_lost(line.number) and line.passes(@storeroom.closing.chain)))
+  }
+
   number = @next_number()
   if not @is_lost(number) { return @line_in_hand(number) }
 

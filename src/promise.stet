@@ -2,14 +2,15 @@
 //
 // A claim can't make calls that edit, so the restore is acted out here, on the real Rebuild. The
 // program never runs this. It's here to be proved.
-import ./entries
+import ./inputs { Input }
 import ./lines { Line, Typed }
 import ./rebuild { Rebuild }
 import ./storeroom { Storeroom }
 
 // Restores the storeroom that was `lost`. She first types `first_tries`, which may be any lines in
-// any order, with any slips that the check catches. Then she types the rest as she's asked to.
-pub fn restore(backup: Storeroom, lost: Storeroom, first_tries: [Typed]) -> Storeroom? {
+// any order, with any slips that the check catches, and any spare lines or marks of lost lines.
+// Then she types all the lines that haven't been accepted.
+pub fn restore(backup: Storeroom, lost: Storeroom, first_tries: [Input]) -> Storeroom? {
   proved require lost.follows(backup)
   claim result is some(restored)
     and restored.lines == lost.lines
@@ -17,24 +18,24 @@ pub fn restore(backup: Storeroom, lost: Storeroom, first_tries: [Typed]) -> Stor
     and restored.stock == if lost.lines == backup.lines { backup.stock } else { lost.closing.stock }
 
   var rebuild = Rebuild(backup)
-  for typed in first_tries {
+  for input in first_tries {
     // No mistake takes the restore off its course.
     invariant is_under_way(rebuild, backup, lost)
 
-    if not escapes_check(typed, rebuild, lost) { type_in(edit rebuild, typed, backup, lost) }
+    if input is :ordinary(typed) and escapes_check(typed, rebuild, lost) { continue }
+    type_in(edit rebuild, input, backup, lost)
   }
 
   for number in rebuild.first_unchecked()..lost.lines.size + 1 {
     invariant is_under_way(rebuild, backup, lost)
     invariant number <= rebuild.next_number()
-    invariant not rebuild.storeroom.waiting.any(waiting => waiting == number - 1)
 
-    type_in(edit rebuild, lost.lines[number - 1].as_typed(), backup, lost)
+    type_in(edit rebuild, :ordinary(lost.lines[number - 1].as_typed()), backup, lost)
   }
 
   // If the backup already had every line, she's asked for the last of them.
   if rebuild.last_typed < lost.lines.size {
-    type_in(edit rebuild, lost.lines[lost.lines.size - 1].as_typed(), backup, lost)
+    type_in(edit rebuild, :ordinary(lost.lines[lost.lines.size - 1].as_typed()), backup, lost)
   }
 
   rebuild.finish(lost.lines.size)
@@ -73,20 +74,23 @@ spec fn is_under_way(rebuild: Rebuild, backup: Storeroom, lost: Storeroom) -> Bo
   room = rebuild.storeroom
   lost.follows(room)
     and rebuild.known_lines().is_prefix_of(lost.lines)
-    and (rebuild.unfinished.is_empty()
-      or (entries.line_count(rebuild.unfinished[0]) is some(count)
-        and rebuild.unfinished.size < count))
+    and rebuild.is_within_entry()
     and room.lines.size >= backup.lines.size
     and 0 <= rebuild.last_typed <= room.lines.size
+    and not room.waiting.any(waiting => waiting == rebuild.last_typed)
     and room.stock
       == if room.lines.size == backup.lines.size { backup.stock } else { room.closing.stock }
 }
 
-fn type_in(edit rebuild: Rebuild, typed: Typed, backup: Storeroom, lost: Storeroom) {
-  proved require is_under_way(rebuild, backup, lost) and not escapes_check(typed, rebuild, lost)
+// This is `Rebuild.replay`, except that it stops short of a held or rebuilt line that escapes its
+// check.
+fn type_in(edit rebuild: Rebuild, input: Input, backup: Storeroom, lost: Storeroom) {
+  proved require is_under_way(rebuild, backup, lost)
+  proved require if input is :ordinary(typed) { not escapes_check(typed, rebuild, lost) }
   claim is_under_way(rebuild, backup, lost)
   claim rebuild.next_number() >= (old rebuild).next_number()
-  claim if typed.number <= (old rebuild).next_number()
+  claim if input is :ordinary(typed)
+      and typed.number <= (old rebuild).next_number()
       and typed.line() is some(line)
       and lost.lines.has(line) {
     typed.number < rebuild.next_number()
@@ -94,5 +98,27 @@ fn type_in(edit rebuild: Rebuild, typed: Typed, backup: Storeroom, lost: Storero
       and (typed.number > rebuild.storeroom.lines.size or typed.number <= rebuild.last_typed)
   }
 
-  _ = rebuild.accept(typed) catch _ { return }
+  _ = rebuild.enter(input) catch _ { return }
+  spec entered = rebuild
+  while rebuild.next_in_turn() is some(line) and not escapes_check(line.as_typed(), rebuild, lost) {
+    invariant is_under_way(rebuild, backup, lost) and has_gone_on(rebuild, entered)
+
+    take_turn(edit rebuild, line, backup, lost)
+  }
+}
+
+spec fn has_gone_on(rebuild: Rebuild, before: Rebuild) -> Bool {
+  rebuild.next_number() >= before.next_number()
+    and rebuild.last_typed >= before.last_typed
+    and (rebuild.storeroom.lines.size == before.storeroom.lines.size
+      or rebuild.last_typed == rebuild.storeroom.lines.size)
+    and every number in rebuild.storeroom.waiting { before.storeroom.waiting.has(number) }
+}
+
+fn take_turn(edit rebuild: Rebuild, line: Line, backup: Storeroom, lost: Storeroom) {
+  proved require is_under_way(rebuild, backup, lost) and line.number == rebuild.next_number()
+  proved require not escapes_check(line.as_typed(), rebuild, lost)
+  claim is_under_way(rebuild, backup, lost) and has_gone_on(rebuild, old rebuild)
+
+  _ = rebuild.check_in_turn(line)
 }

@@ -54,13 +54,17 @@ pub fn Rebuild.first_unchecked(self) -> LineNumber {
 }
 
 pub fn Rebuild.number_to_ask_for(self) -> LineNumber {
+  // She's never asked to skip a line, or for one that's accepted, held or lost.
+  claim result == @first_missing() or @storeroom.waiting.has(result)
+  claim if @storeroom.waiting.is_empty() { result == @first_missing() }
+
   if @ahead.is_empty() { @first_unchecked() } else { @first_missing() }
 }
 
 pub fn Rebuild.accept(edit self, typed: Typed) -> Progress {
   // A line that comes after a missing one is flagged, and a line that's flagged changes nothing.
   claim if typed.number > (old self).next_number() { fails }
-  claim if fails { self == old self }
+  claim if fails { identical(self, old self) }
 
   // The next line is accepted if it passes its check, and is flagged if it doesn't.
   claim if typed.number == (old self).next_number() {
@@ -131,6 +135,17 @@ pub fn Rebuild.accept(edit self, typed: Typed) -> Progress {
     typed.number > (old @storeroom.lines).size
       and typed.line() is some(line)
       and line.passes(old @storeroom.closing.chain)
+  }
+
+  // So the storeroom only moves on by whole, sound entries.
+  claim if (old self).is_within_entry() {
+    @is_within_entry() and @has_caught_up_from(old @storeroom)
+  }
+
+  // No other line stops being lost or held.
+  claim identical(@spares, old @spares)
+  claim every number: LineNumber {
+    number == typed.number or @ahead.get(number) == (old @ahead).get(number)
   }
 
   // An exact repeat is reported as one, and nothing else is.
