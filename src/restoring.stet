@@ -73,7 +73,9 @@ pub fn replay(folder: Path) {
       continue
     }
 
-    is_repeat = changed.ahead == rebuild.ahead and changed.spares == rebuild.spares
+    is_repeat = changed.next_number() == rebuild.next_number()
+      and changed.ahead == rebuild.ahead
+      and changed.spares == rebuild.spares
     rebuild = changed
     for event in events { announce(event, rebuild) }
     if entered is :lost(typed) and typed.number <= rebuild.storeroom.lines.size {

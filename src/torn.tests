@@ -269,3 +269,31 @@ test "whatever fails, lines are rebuilt and applied together or not at all" with
     check_all_or_nothing("replay", input: torn_spares[0], reads: ["status"])
   })
 }
+
+test "piped lines stop as soon as they reach a line that can't be rebuilt" with scenarios {
+  with_line_4_lost(() => {
+    _ = replay([line(5), miscopied(line(6), 9), "7: lost"])
+    _ = flagged([line(4)])
+    _ = replay([miscopied(torn_spares[0], 9)])
+    expect flagged([line(6), line(8)])
+      .ends_with("2027-01-06.\nLine 7 can't be rebuilt. Check these: 1-7/3\n")
+    expect run("status").ends_with(asking_for(8))
+  })
+}
+
+test "if the backup has the notebook's lost last line, it's trusted, or left out and rebuilt"
+    with scenarios {
+  on_new_computer(() => {
+    run_all(["restore"])
+    _ = replay(torn_notebook)
+    run_all(["finish 8"])
+    backup = back_up()
+
+    is_trusted = each(true, false)
+    run_all(["restore {backup} --replace {if is_trusted { "" } else { "--up-to 7" }}"])
+    _ = replay([line(7), "8: lost", torn_spares[1]])
+    expect run_command("finish 8").exit_code == if is_trusted { 1 } else { 0 }
+    if is_trusted { run_all(["finish 8 --without-notebook"]) }
+    expect run("stock") == last_stock
+  })
+}
