@@ -3,8 +3,8 @@
 ## Open questions about the spec
 - **Does a line that the backup has count as accepted?** It does, so marking it lost changes nothing,
   and it isn't rebuilt. If the backup never saw it confirmed, `close` shows it after the restore. If
-  it's the notebook's last line, `finish` needs `--without-notebook`, or else a restore `--up-to` an
-  earlier line, which does rebuild it.
+  it's the notebook's last line, she has to `finish` at the last confirmed line, or trust the backup
+  with `--without-notebook`, or else restore `--up-to` an earlier line, which does rebuild it.
 - **Should a rebuilt line wait until it's typed back?** The ticket says that it counts as typed, so it
   doesn't. If she doesn't write it down, or the run is cut off just before it's shown, the notebook
   still lacks it, and its spare line can't make up for a second loss.
@@ -62,6 +62,6 @@
 - A held line that fails its check is no longer held. She types it again, or marks it lost.
 - Sets can overlap after a restore, so every spare line that covers a lost line is tried.
 - A line isn't rebuilt unless its padding works out as 0, so no slip in a spare line goes unnoticed.
-- A line that can't be rebuilt is flagged again after each line that she types. An exact repeat still
-  doesn't stop piped lines, so the corrected notebook can be piped again from its start.
+- A line that can't be rebuilt is flagged again after each line that she types. After an exact
+  repeat in piped lines, that's put off until they end, so she can pipe the corrected notebook again.
 - The lines catch mistakes, and are neither secret nor proof against forgery.
