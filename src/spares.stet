@@ -128,9 +128,7 @@ pub proof fn lost_line_comes_back(spare: Spare, lost: Line, others: [Line], at: 
   claim spare.work_out(lost.number, others, chain) is some(line)
     and line.symbols.is_prefix_of(lost.symbols)
 
-  prove others == others[..at] + others[at..]
   prove every place in 0..spare_size { spare.less(others)[place] == symbol_at(lost, place) }
-  prove spare.less(others)[..lost.symbols.size] == lost.symbols
   prove ends_at(spare.less(others), lost.symbols.size, lost.number, chain)
 }
 
