@@ -1,13 +1,10 @@
 # Notes
 
 ## Open questions about the spec
-- **Does a line that the backup has count as accepted?** It does, so marking it lost changes nothing,
-  and it isn't rebuilt. If the backup never saw it confirmed, `close` shows it after the restore. If
-  it's the notebook's last line, she has to `finish` at the last confirmed line, or trust the backup
-  with `--without-notebook`, or else restore `--up-to` an earlier line, which does rebuild it.
-- **Should a rebuilt line wait until it's typed back?** The ticket says that it counts as typed, so it
-  doesn't. If she doesn't write it down, or the run is cut off just before it's shown, the notebook
-  still lacks it, and its spare line can't make up for a second loss.
+- **Should a day whose movements were all taken back get a line?** It does, though the ticket calls
+  such a movement "simply gone". A backup may have been made before the `undo`, and without a later
+  line, restoring it would bring the movement back, against rule 4. The recorder can't tell whether
+  there's such a backup, so `close` gives a line that changes nothing, as when movements cancel out.
 
 ## Rules that must always hold
 1. A movement that the recorder says it saved is still there after a crash or a power cut, even if
@@ -22,14 +19,18 @@
 8. With sets of N in my notebook, I can lose any N neighbouring lines that they cover, and still
    restore every quantity exactly.
 9. No held or rebuilt line changes my stock before it passes every check.
+10. After `undo`, every item and quantity is exactly as it was just before that movement.
+11. An `undo` that says it's saved stays done after a crash or a power cut. One that's refused
+    changes nothing.
 
 ## Other rules
 - Quantities are whole numbers, and never below zero. For half bags, make an item with a smaller unit.
 - Capitals, extra spaces of any kind and invisible marks in an item's name don't count, and names are
   shown in small letters.
-- An item has to be listed before it moves, so a misspelled name is refused. Items are never renamed
-  or removed.
-- A day whose movements cancel out still gets a line. A day with no movements gets none.
+- An item has to be listed before it moves, so a misspelled name is refused. Items are never renamed.
+  One is only removed by taking back its `new`, so never once its day is closed.
+- A day whose movements cancel out, or were all taken back, still gets a line. A day on which nothing
+  was recorded gets none.
 - A day that was closed but not confirmed stays at the top of the next paper entry, exactly as it was,
   and newer changes follow on new lines.
 - `close` always saves first, so it shows no lines when the disk is full or failing.
@@ -49,7 +50,12 @@
   The later lines, and the spare lines that cover them, have to be crossed out, since their numbers
   are used again.
 - `restore --up-to` also leaves out the backup's movements since its last closing.
-- A backup has the movements since its last closing. A restore keeps them only if no entry follows.
+- A backup has the movements since its last closing. A restore keeps them only if no entry follows,
+  even those that were taken back after it was made. `undo` can then take them back.
+- A line that the backup has counts as accepted, so marking it lost changes nothing, and it isn't
+  rebuilt. If the backup never saw it confirmed, `close` shows it after the restore. If it's the
+  notebook's last line, she has to `finish` at the last confirmed line, or trust the backup with
+  `--without-notebook`, or else restore `--up-to` an earlier line, which does rebuild it.
 - A backup never replaces a different one, and its folder has to exist already. There's a warning if
   it's on the same file system as the working file, but none for another partition, or for memory.
 - A sound working file that `--replace` set aside can be given to `restore` as a backup, unless it was
@@ -61,6 +67,9 @@
   held, and whatever was held before stays. A lost line stays lost if what's typed for it is flagged.
 - A held line that fails its check is no longer held. She types it again, or marks it lost.
 - Sets can overlap after a restore, so every spare line that covers a lost line is tried.
+- A rebuilt line counts as typed, and doesn't wait to be typed back. If she doesn't write it down, or
+  the run is cut off just before it's shown, the notebook still lacks it, and its spare line can't
+  make up for a second loss.
 - A line isn't rebuilt unless its padding works out as 0, so no slip in a spare line goes unnoticed.
 - A line that can't be rebuilt is flagged again after each line that she types. After an exact
   repeat in piped lines, that's put off until they end, so she can pipe the corrected notebook again.
