@@ -90,6 +90,18 @@ test "a backup's movements aren't kept once they've been canceled out" {
   expect rebuild.storeroom.stock.quantity("palm oil") == 0
 }
 
+test "a backup's movement isn't kept once it's been taken back, and the day is closed" {
+  var room = two_days()
+  (name, action) = each(("palm oil", Action.came_in(5)), ("ryce", :listed))
+  room.move(Name(name), action)
+  var rebuild = Rebuild(room)
+  _ = room.undo()
+  room.close(day)
+
+  expect room.lines.size == 5 and rebuild.accept(typed(room.lines[4])) == :entry_applied
+  expect rebuild.storeroom.stock == two_days().stock
+}
+
 test "a backup is cut back to the end of an entry, and keeps the lines that wait" {
   var room = two_days()
   room.confirm(typed(room.lines[1]))
@@ -107,7 +119,7 @@ table Good | label: Name {
   oil      | "palm oil"
 }
 
-type Step = trade(Good, Action) | close | copy_a_line | back_up
+type Step = trade(Good, Action) | undo | close | copy_a_line | back_up
 
 // The model is a plain tally, which knows nothing of entries or lines.
 fn tally_up(edit tally: Map<Name, Int>, name: Name, action: Action) {
@@ -119,17 +131,31 @@ fn tally_up(edit tally: Map<Name, Int>, name: Name, action: Action) {
   }
 }
 
+fn is_tally_of(room: Storeroom, tally: Map<Name, Int>) -> Bool {
+  room.stock.items.map(item => (item.name, Int(item.quantity)))
+    == tally.map((name, quantity) => (name, quantity))
+}
+
 test "every backup, with the lines that follow it, gives back every quantity" (steps: List<Step>) {
   var room = Storeroom.new(), tally = Map<Name, Int>(), notebook = List<Line>()
-  var backups: List<Storeroom> = [room]
+  var backups: List<Storeroom> = [room], earlier_tallies = List<Map<Name, Int>>()
   opening: List<Step> = [:trade(:rice, :listed), :trade(:rice, :counted(50))]
   for step in opening + steps + [:close] {
     match step {
       :trade(good, action) => {
         room.move(good.label, action) catch _ { continue }
+        earlier_tallies.push(tally)
         tally_up(edit tally, good.label, action)
       }
-      :close => room.close(day)
+      :undo => {
+        expect (room.undo() is none) == earlier_tallies.is_empty()
+        tally = earlier_tallies.pop() else continue
+        expect is_tally_of(room, tally)
+      }
+      :close => {
+        room.close(day)
+        earlier_tallies.clear()
+      }
       :copy_a_line => if room.lines_to_copy().first() is some(line) {
         notebook.push(line)
         room.confirm(typed(notebook[notebook.size - 1]))
@@ -145,9 +171,9 @@ test "every backup, with the lines that follow it, gives back every quantity" (s
     for line in notebook[first - 1..] { _ = rebuild.accept(typed(line)) }
 
     restored = rebuild.finish(notebook.size) else panic("the notebook ends there")
-    expect restored.stock.items.map(item => (item.name, Int(item.quantity)))
-      == tally.map((name, quantity) => (name, quantity))
+    expect is_tally_of(restored, tally)
     expect restored.closing == room.closing and restored.waiting.is_empty()
+    expect not restored.needs_entry()
   }
 }
 

@@ -7,7 +7,8 @@ pub type Name = Text where is_name(it)
 
 pub data Item { name: Name, quantity: Quantity }
 
-// Items are never removed or reordered, because the notebook refers to each by its position.
+// Items are never reordered, or removed once their day is closed, because the notebook refers to
+// each by its position.
 pub data Stock { items: List<Item> = [] }
 
 pub type Action = listed | came_in(Amount) | went_out(Amount) | counted(Quantity)

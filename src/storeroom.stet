@@ -9,12 +9,13 @@ import ./stock { Movement, Stock }
 
 pub type Storeroom {
   pub readonly stock: Stock,
-  pub readonly lines: List<Line>,                 // every line so far
-  pub readonly waiting: List<LineNumber>,         // the lines that haven't been typed back
-  pub readonly closing: Closing,                  // what all those lines add up to
-  pub readonly movements: List<Movement>,         // what has happened since
-  pub readonly sets: List<SpareSet> = [],         // the spare lines so far, oldest first
+  pub readonly lines: List<Line>,  // every line so far
+  pub readonly waiting: List<LineNumber>,  // the lines that haven't been typed back
+  pub readonly closing: Closing,  // what all those lines add up to
+  pub readonly movements: List<Movement>,  // what has happened since
+  pub readonly sets: List<SpareSet> = [],  // the spare lines so far, oldest first
   pub readonly waiting_spares: List<Label> = [],  // those that haven't been typed back
+  pub readonly has_undone: Bool = false,  // whether a movement was taken back since the closing
 }
   claim every at, line in @lines { line.number == at + 1 }
   claim every number in @waiting { number <= @lines.size }
@@ -79,13 +80,30 @@ pub fn Storeroom.record(edit self, movement: Movement) {
   @movements.push(movement)
 }
 
-// Movements that cancel out still get an entry. A backup may have been made between them, and only
-// a later entry can tell a restore that the stock in that backup isn't the last word.
+// Takes back the last movement and returns it, or none if there's been none since the closing.
+pub fn Storeroom.undo(edit self) -> Movement? {
+  undone = try @movements.pop()
+  @has_undone = true
+
+  // A count doesn't say what it replaced, so the stock is worked out again from the closing.
+  @stock = @closing.stock
+  for movement in @movements {
+    @stock.apply(movement) catch _ { panic("a movement that was recorded can be made again") }
+  }
+
+  undone
+}
+
+// Movements that cancel out, or were taken back, still get an entry. A backup may have been made in
+// between, and only a later entry can tell a restore that its stock isn't the last word.
+pub fn Storeroom.needs_entry(self) -> Bool { not @movements.is_empty() or @has_undone }
+
 pub fn Storeroom.close(edit self, today: Date) {
-  claim @stock == old @stock and @closing.stock == @stock and @movements.is_empty()
+  claim @stock == old @stock and @closing.stock == @stock
+  claim @movements.is_empty() and not @has_undone
   claim every number in (old @lines).size + 1..=@lines.size { @waiting.has(number) }
   claim every number in @waiting { number > (old @lines).size or (old @waiting).has(number) }
-  claim if (old @movements).is_empty() {
+  claim if (old @movements).is_empty() and not old @has_undone {
     self == old self
   } else {
     (old @closing).read_entry(@lines[(old @lines).size..]) == @closing and @closing.date == today
@@ -94,7 +112,7 @@ pub fn Storeroom.close(edit self, today: Date) {
   // The day can always be closed, and the check below never fails.
   claim never panics
 
-  if @movements.is_empty() { return }
+  if not @needs_entry() { return }
   entry = @closing.write_entry(@lines.size + 1, @stock, today)
 
   // The lines are read just as a restore would read them, before anyone is asked to copy them.
@@ -105,6 +123,7 @@ pub fn Storeroom.close(edit self, today: Date) {
 
   @closing = next
   @movements.clear()
+  @has_undone = false
   @waiting.extend(entry.map(line => line.number))
 
   // Saying where each new number is keeps the proof short.
@@ -222,7 +241,7 @@ pub fn Storeroom.catch_up(edit self, entry: [Line]) -> Bool {
     (old @closing).read_entry(entry) == @closing
       and @stock == @closing.stock
       and @lines == old @lines + entry
-      and @movements.is_empty()
+      and not @needs_entry()
       and @waiting == old @waiting
   } else {
     self == old self
@@ -235,6 +254,7 @@ pub fn Storeroom.catch_up(edit self, entry: [Line]) -> Bool {
   @closing = @closing.read_entry(entry) else return false
   @stock = @closing.stock
   @movements.clear()
+  @has_undone = false
   @lines.extend(entry)
   true
 }
@@ -244,7 +264,7 @@ pub fn Storeroom.catch_up(edit self, entry: [Line]) -> Bool {
 pub fn Storeroom.up_to(self, last: Int) -> Storeroom {
   require last >= 0
   claim result.lines.is_prefix_of(@lines.first_items(last)) and result.follows(Storeroom.new())
-  claim result.movements.is_empty()
+  claim not result.needs_entry()
   claim result.waiting == @waiting.filter(number => number <= result.lines.size)
   claim result.sets == @sets.filter(set => set.last <= result.lines.size)
 
@@ -256,7 +276,7 @@ pub fn Storeroom.up_to(self, last: Int) -> Storeroom {
   var earlier = Storeroom.new()
   while earlier.lines.size < @lines.size {
     // It's read from a blank notebook, just as a restore with no backup would read it.
-    invariant earlier.follows(Storeroom.new()) and earlier.movements.is_empty()
+    invariant earlier.follows(Storeroom.new()) and not earlier.needs_entry()
 
     rest = @lines[earlier.lines.size..]
     count = entries.line_count(rest[0]) else panic("a storeroom's lines are whole entries")
