@@ -63,6 +63,16 @@ test "a working file from the first version still has all that isn't on paper" w
   })
 }
 
+test "movements that the first version recorded can be taken back" with scenarios {
+  on_new_computer(() => {
+    write_sample(shop.working_file, first_backup)
+    expect run("undo") == "Took back: in 2 salt\nSaved. salt: 0\n"
+    expect run("undo") == "Took back: new salt\nSaved. salt is no longer listed.\n"
+    expect run("undo") == "Took back: count 5 ẹ̀wà\nSaved. ẹ̀wà: 0\n"
+    expect run("undo") == "Took back: out 3 rice\nSaved. rice: 20\n"
+  })
+}
+
 test "a restore that the first version began still carries on" with scenarios {
   on_new_computer(() => {
     write_sample(shop.working_file, first_restore)
@@ -85,5 +95,29 @@ test "a restore that was begun before there were spare lines still carries on" w
     _ = run("replay", "2: G0CD WF8C Y0H4 8AWN YRXF")
     run_all(["finish 2"])
     expect run("stock") == "palm oil    0\nrice 50kg  20\n"
+  })
+}
+
+// The last version with no `undo` wrote this. It has line 1, with 20 of rice, a spare line, and
+// three movements since.
+const third_backup = """
+  cGFwZXJzdG9jayAxCsH8HYfXNxs8mUGCadjHcugg6oMrCJlBYsMZW1GB9gmhAt8wqsREcmljZRRYIL/QHbfR2q+S
+  vljCeFC3Relq/lEZGM73q96tHV7ujx0powLfMJvqRHJpY2XBw+gDRHJpY2XByVwFRHJ5Y2XAI8GB9gmiAt8wqsRE
+  cmljZQVEcnljZQChA8CQ+LtL3QEBAaECpzR2a1gYDhARFBIGAREIAgQcABAEEQUACQYVGQQRAUEBoQPAkPi7S90B
+  AQFc3NfANw7J+Xt2M7GrA//x3crv647AvrYnSvnZHjgiqA==
+  """
+
+test "a working file or a backup from before there was undo can have its count taken back"
+    with scenarios {
+  on_new_computer(() => {
+    if each(true, false) {
+      write_sample(shop.working_file, third_backup)
+    } else {
+      write_sample("old.backup", third_backup)
+      run_all(["restore old.backup", "finish 0"])
+    }
+
+    expect run("undo") == "Took back: new ryce\nSaved. ryce is no longer listed.\n"
+    expect run("undo") == "Took back: count 5 rice\nSaved. rice: 17\n"
   })
 }

@@ -38,6 +38,7 @@ type Command =
   | came_in(amount: Amount, item: Words)  // record goods that came in
   | out(amount: Amount, item: Words)  // record goods that went out
   | count(quantity: Quantity, item: Words)  // record what is really on the shelf
+  | undo  // take back the last movement since the closing
   | stock  // show every item's quantity
   | status  // show what isn't on paper yet
   | close  // show the lines to copy into the notebook
@@ -84,6 +85,7 @@ fn run(options: Options) {
     :came_in(amount, item) => recording.record(folder, item, :came_in(amount))
     :out(amount, item) => recording.record(folder, item, :went_out(amount))
     :count(quantity, item) => recording.record(folder, item, :counted(quantity))
+    :undo => recording.undo(folder)
     :stock => recording.show_stock(folder)
     :status => recording.show_status(folder)
     :close => copying.close(folder)

@@ -26,6 +26,25 @@ pub fn record(folder: Path, words: [Text], action: Action) {
   Console.print("Saved. {name}: {quantity}")
 }
 
+pub fn undo(folder: Path) {
+  claim before Console.print(_) { disk.change returned _ }
+
+  var undone: Movement? = none
+  storeroom = disk.change(folder, (edit room) => {
+    undone = room.undo()
+    if undone is none {
+      fail error.other("There is nothing to undo since the last closing.")
+    }
+  })
+
+  movement = undone else panic("a movement has just been taken back")
+  Console.print("Took back: {as_command(movement)}")
+  match storeroom.stock.quantity(movement.name) {
+    some(quantity) => Console.print("Saved. {movement.name}: {quantity}")
+    none => Console.print("Saved. {movement.name} is no longer listed.")
+  }
+}
+
 pub fn show_stock(folder: Path) {
   items = disk.load(folder).stock.items.sorted_by(item => item.name[..])
   if items.is_empty() { return Console.print("There are no items yet.") }

@@ -1,7 +1,7 @@
 import server/scenarios {
   check_all_or_nothing, check_concurrent, read_file_bytes, run_command, write_file,
 }
-import ./shop { in_stocked_shop, on_new_computer, refusal, run, working_file }
+import ./shop { close_day, in_stocked_shop, on_new_computer, refusal, run, run_all, working_file }
 
 test "a day's movements are saved and shown" with scenarios {
   in_stocked_shop(() => {
@@ -95,4 +95,59 @@ test "a movement that she's told is there, after a run that failed, survives a p
 test "two people at once act as if one came after the other" with scenarios {
   other = each("out 15 rice", "in 1 rice", "stock")
   in_stocked_shop(() => check_concurrent("out 10 rice", other, reads: ["stock", "status"]))
+}
+
+fn nothing_to_undo() -> scenarios.CommandResult {
+  refusal("There is nothing to undo since the last closing.")
+}
+
+test "the ticket's slips are taken back, and leave no row behind" with scenarios {
+  on_new_computer(() => {
+    expect run("start") == "Started an empty storeroom. List its items with `new`.\n"
+    expect run_command("undo") == nothing_to_undo()
+    expect run("new rice") == "Saved. rice: 0\n"
+    expect run("in 200 rice") == "Saved. rice: 200\n"
+    expect run("new ryce") == "Saved. ryce: 0\n"
+    expect run("undo") == "Took back: new ryce\nSaved. ryce is no longer listed.\n"
+    expect run("undo") == "Took back: in 200 rice\nSaved. rice: 0\n"
+    expect run("status")
+      == "Lines to copy and confirm: 0\nLines with no spare: 0\n"
+        + "Movements since the last closing: 1\n  new rice\n"
+    expect run("new ryce") == "Saved. ryce: 0\n"
+  })
+}
+
+test "each undo goes one movement further back, as far as the closing" with scenarios {
+  in_stocked_shop(() => {
+    waiting = close_day()
+    run_all(["count 9 Rice", "out 3 rice", "count 0 palm oil", "count 50 rice"])
+    expect run("undo") == "Took back: count 50 rice\nSaved. rice: 6\n"
+    expect run("undo") == "Took back: count 0 palm oil\nSaved. palm oil: 8\n"
+    expect run("undo") == "Took back: out 3 rice\nSaved. rice: 9\n"
+    expect run("undo") == "Took back: count 9 rice\nSaved. rice: 20\n"
+
+    before = read_file_bytes(working_file)
+    expect run_command("undo") == nothing_to_undo()
+    expect read_file_bytes(working_file) == before
+
+    // The day gets one line, however often it's closed.
+    entry = close_day()
+    expect entry.starts_with(waiting) and entry.size == waiting.size + 1 and close_day() == entry
+  })
+}
+
+test "undo takes no arguments, and is in the help" with scenarios {
+  in_stocked_shop(() => {
+    expect run_command("undo 2").exit_code == 2
+    expect run("--help").contains("\n  undo ")
+  })
+}
+
+test "whatever fails, an undo is saved whole or not at all" with scenarios {
+  in_stocked_shop(() => check_all_or_nothing("undo", reads: ["stock", "status"]))
+}
+
+test "an undo takes turns with whatever someone else is doing" with scenarios {
+  other = each("undo", "out 8 palm oil", "close")
+  in_stocked_shop(() => check_concurrent("undo", other, reads: ["stock", "status"]))
 }

@@ -108,9 +108,37 @@ test "missing last lines are flagged, and trading waits for the restore" with sc
     _ = run("replay", notebook[2..4].join("\n"))
     expect run_command("finish 5").stderr.contains("Line 5 is missing")
     expect run_command("finish 3") == refusal("The notebook should go on to line 4, at least.")
-    for command in ["stock", "in 1 rice", "close", "confirm", "backup stick"] {
+    for command in ["stock", "in 1 rice", "undo", "close", "confirm", "backup stick"] {
       expect run_command(command).stderr.contains("A restore is under way.")
     }
+  })
+}
+
+test "a movement that was taken back after a backup doesn't come back with the notebook"
+    with scenarios {
+  in_stocked_shop(() => {
+    var notebook = List<Text>()
+    copy_day(edit notebook)
+    run_all([each("in 200 rice", "new ryce")])
+    backup = back_up()
+    run_all(["undo"])
+
+    // A later backup remembers that the day needs a line.
+    if each(true, false) {
+      run_all(["restore {back_up()} --replace", "finish 2 --without-notebook"])
+    }
+
+    copy_day(edit notebook)
+
+    restore_as_told(backup, notebook)
+    expect run("stock") == monday_stock and run_command("undo").exit_code == 1
+  })
+}
+
+test "a backup's movement can be taken back once the restore is finished" with scenarios {
+  after_the_loss((backup, _) => {
+    run_all(["restore {backup}", "finish 2 --without-notebook"])
+    expect run("undo") == "Took back: out 3 rice\nSaved. rice: 20\n"
   })
 }
 
