@@ -5,6 +5,7 @@
 import ./inputs { Input }
 import ./lines { Line, Typed }
 import ./rebuild { Rebuild }
+import ./stock { Movement }
 import ./storeroom { Storeroom }
 
 // Restores the storeroom that was `lost`. She first types `first_tries`, which may be any lines in
@@ -60,6 +61,32 @@ pub fn restore_from_any(backup: Storeroom, notebook: [Line], picked: [Int]) -> S
   }
 
   rebuild.finish(notebook.size)
+}
+
+// She records any movements, and then takes back those that weren't refused.
+pub fn record_and_undo(before: Storeroom, movements: [Movement]) -> Storeroom {
+  proved require before.adds_up()
+  claim result.stock == before.stock and result.movements == before.movements
+  claim never panics
+
+  var room = before
+  for movement in movements {
+    invariant has_only_moved_on(room, before)
+
+    room.record(movement) catch _ { continue }
+  }
+
+  while room.movements.size > before.movements.size {
+    invariant has_only_moved_on(room, before)
+
+    _ = room.undo()
+  }
+
+  room
+}
+
+spec fn has_only_moved_on(room: Storeroom, before: Storeroom) -> Bool {
+  room.adds_up() and room.movements.starts_with(before.movements) and room.closing == before.closing
 }
 
 // Whether this passes its check, though it isn't a line of the notebook.

@@ -91,12 +91,41 @@ pub spec fn is_possible(movement: Movement, before: Stock) -> Bool {
   }
 }
 
+// The items that a movement leaves, or none if it isn't possible.
+spec fn items_after_one(before: [Item], movement: Movement) -> [Item]? {
+  name = movement.name
+  at = before.find_where(item => item.name == name) else {
+    return if movement.action is :listed { before + [Item { name, quantity: 0 }] } else { none }
+  }
+
+  quantity = quantity_after(before[at].quantity, movement.action)
+  if movement.action is :listed or not 0 <= quantity <= Int.max_value() { return none }
+  before[..at] + [Item { name, quantity }] + before[at + 1..]
+}
+
+pub spec fn items_after(start: [Item], movements: [Movement]) -> [Item]? {
+  last = movements.last() else return start
+  items_after_one(try items_after(start, movements[..movements.size - 1]), last)
+}
+
+// If all the movements are possible, so are the first few of them.
+pub proof fn earlier_ones_are_possible(start: [Item], movements: [Movement], count: Int) {
+  require 0 <= count <= movements.size
+  claim items_after(start, movements) is none or items_after(start, movements[..count]) is not none
+  decreases movements.size
+
+  if count < movements.size {
+    earlier_ones_are_possible(start, movements[..movements.size - 1], count)
+  }
+}
+
 pub fn Stock.apply(edit self, movement: Movement) {
   // A movement that's refused changes nothing.
   claim if fails { self == old self }
 
   claim succeeds == is_possible(movement, old self)
   claim if succeeds { is_result_of(movement, old self, self) }
+  claim items_after_one(old @items, movement) == if succeeds { some(@items[..]) } else { none }
 
   name = movement.name
   position = @items.find_where(item => item.name == name) else {

@@ -41,7 +41,17 @@ pub type Storeroom {
   // Whatever she does, the storeroom follows from what it was. `catch_up` is only for a restore.
   claim every method except [catch_up] { @follows(old self) }
 
+  // This isn't claimed of the value, since it would then be worked out whenever a file is read.
+  claim every method {
+    if (old self).adds_up() { @adds_up() }
+  }
+
 pub Storeroom is Bytes
+
+// Whether the stock is just what the movements make of the last closing's.
+pub spec fn Storeroom.adds_up(self) -> Bool {
+  stock.items_after(@closing.stock.items, @movements) == @stock.items
+}
 
 // Whether this has all of the backup's lines, and those after them lead from the backup's last
 // closing to this one's.
@@ -63,6 +73,8 @@ pub proof fn backups_stay_good(backup: Storeroom, later: Storeroom, latest: Stor
 }
 
 pub fn Storeroom.new() -> Storeroom {
+  claim result.adds_up()
+
   closing = Closing.of_blank_notebook()
   Storeroom { stock: closing.stock, lines: [], waiting: [], closing, movements: [] }
 }
@@ -82,12 +94,26 @@ pub fn Storeroom.record(edit self, movement: Movement) {
 
 // Takes back the last movement and returns it, or none if there's been none since the closing.
 pub fn Storeroom.undo(edit self) -> Movement? {
+  claim result == (old @movements).last()
+  claim if result is some(undone) {
+    old @movements == @movements + [undone]
+      and @adds_up()
+      and self == Storeroom { ..old self, stock: @stock, movements: @movements, has_undone: true }
+  } else {
+    self == old self
+  }
+
   undone = try @movements.pop()
   @has_undone = true
 
   // A count doesn't say what it replaced, so the stock is worked out again from the closing.
   @stock = @closing.stock
-  for movement in @movements {
+  for at, movement in @movements {
+    invariant stock.items_after(@closing.stock.items, @movements[..at]) == @stock.items
+    invariant changes.can_follow(@closing.stock, @stock)
+
+    proof stock.earlier_ones_are_possible(@closing.stock.items, old @movements, at + 1)
+    prove (old @movements)[..at + 1] == @movements[..at] + [movement]
     @stock.apply(movement) catch _ { panic("a movement that was recorded can be made again") }
   }
 
