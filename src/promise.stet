@@ -18,6 +18,9 @@ pub fn restore(backup: Storeroom, lost: Storeroom, first_tries: [Input]) -> Stor
     and restored.closing == lost.closing
     and restored.stock == if lost.lines == backup.lines { backup.stock } else { lost.closing.stock }
 
+  // Once the day is closed, no backup brings back a movement that was canceled out or taken back.
+  claim if lost.accounts_for(backup) and not lost.needs_entry() { result?.stock == lost.stock }
+
   var rebuild = Rebuild(backup)
   for input in first_tries {
     // No mistake takes the restore off its course.

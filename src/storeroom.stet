@@ -38,6 +38,9 @@ pub type Storeroom {
 
   claim every method except [confirm_spare] { @waiting_spares.starts_with(old @waiting_spares) }
 
+  // So does any change, even one that's taken back, until it has been put into a line.
+  claim every method { @accounts_for(old self) }
+
   // Whatever she does, the storeroom follows from what it was. `catch_up` is only for a restore.
   claim every method except [catch_up] { @follows(old self) }
 
@@ -60,10 +63,16 @@ pub spec fn Storeroom.follows(self, backup: Storeroom) -> Bool {
     and backup.closing.after(@lines[backup.lines.size..]) == @closing
 }
 
-// So a storeroom follows every backup of it, however old.
+// Whether whatever the backup had since its closing has led to a later line, or still will.
+pub spec fn Storeroom.accounts_for(self, backup: Storeroom) -> Bool {
+  @lines.size > backup.lines.size or @needs_entry() or not backup.needs_entry()
+}
+
+// So a storeroom follows every backup of it, however old, and accounts for it.
 pub proof fn backups_stay_good(backup: Storeroom, later: Storeroom, latest: Storeroom) {
   require later.follows(backup) and latest.follows(later)
   claim latest.follows(backup)
+  claim if later.accounts_for(backup) and latest.accounts_for(later) { latest.accounts_for(backup) }
 
   entries.reading_carries_on(
     backup.closing,
