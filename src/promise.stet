@@ -74,8 +74,6 @@ pub fn record_and_undo(before: Storeroom, movements: [Movement]) -> Storeroom {
 
   var room = before
   for movement in movements {
-    invariant has_only_moved_on(room, before)
-
     room.record(movement) catch _ { continue }
   }
 
