@@ -1,10 +1,7 @@
 # Notes
 
 ## Open questions about the spec
-- **Should a day whose movements were all taken back get a line?** It does, though the ticket calls
-  such a movement "simply gone". A backup may have been made before the `undo`, and without a later
-  line, restoring it would bring the movement back, against rule 4. The recorder can't tell whether
-  there's such a backup, so `close` gives a line that changes nothing, as when movements cancel out.
+None.
 
 ## Rules that must always hold
 1. A movement that the recorder says it saved is still there after a crash or a power cut, even if
