@@ -297,3 +297,25 @@ test "if the backup has the notebook's lost last line, it's trusted, or left out
     expect run("stock") == last_stock
   })
 }
+
+fn goes_on_to(number: Int) -> Text {
+  "The spare lines show that the notebook goes on to line {number}. "
+    + "Type each line up to there, or mark it lost."
+}
+
+test "the spare lines show that the last page is torn off, and rebuild it" with scenarios {
+  on_new_computer(() => {
+    run_all(["restore"])
+    said = replay(torn_notebook[..6] + torn_spares)
+    before = scenarios.read_file_bytes(shop.working_file)
+    expect run_command("finish 6 {each("", "--without-notebook")}")
+      == refusal("{goes_on_to(8)} If a label is miscopied, add --give-up.")
+    expect scenarios.read_file_bytes(shop.working_file) == before
+
+    expect said.ends_with("is held.\n{goes_on_to(8)}\n{asking_for(7)}")
+    expect run("status") == "A restore is under way.\n{goes_on_to(8)}\n{asking_for(7)}"
+    expect replay(["7: lost", "8: lost"]).ends_with("2027-01-07.\n{asking_for(9)}")
+    run_all(["finish 8"])
+    expect run("stock") == last_stock
+  })
+}
