@@ -124,6 +124,13 @@ pub fn Rebuild.first_missing(self) -> LineNumber {
   number
 }
 
+// A spare line that she has typed covers this line, but it isn't accepted, held or marked lost.
+pub spec fn Rebuild.is_overlooked(self, number: Int) -> Bool {
+  number > @known_lines().size
+    and not @ahead.has(number)
+    and any label, _ in @spares { label.covers(number) }
+}
+
 fn Rebuild.would_skip(self, number: LineNumber) -> Bool {
   number > @first_missing() and not @ahead.has(number)
 }

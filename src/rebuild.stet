@@ -195,6 +195,11 @@ pub fn Rebuild.finish(self, last_in_notebook: Int, has_notebook: Bool = true) ->
     restored == @storeroom and last_in_notebook <= restored.lines.size
   }
 
+  // A restore never ends while her spare lines show a line that she hasn't accounted for.
+  claim if result is not none {
+    every number: LineNumber { not @is_overlooked(number) }
+  }
+
   if last_in_notebook != @storeroom.last_confirmed() { return none }
   if has_notebook and last_in_notebook != @last_typed { return none }
   @storeroom
