@@ -19,6 +19,8 @@ None.
 10. After `undo`, every item and quantity is exactly as it was just before that movement.
 11. An `undo` that says it's saved stays done after a crash or a power cut. One that's refused
     changes nothing.
+12. Unless I add `--give-up`, a restore never ends while my spare lines show a line that isn't
+    accepted, held or marked lost.
 
 ## Other rules
 - Quantities are whole numbers, and never below zero. For half bags, make an item with a smaller unit.
@@ -43,6 +45,8 @@ None.
 - Nothing can be recorded, closed, given spare lines or backed up until a restore is finished.
 - A restore only ends when she gives the number of the notebook's last line, and has typed that line
   or had it rebuilt.
+- Only a spare line that's held shows that the notebook goes on, so one that was flagged doesn't. A
+  miscopied label stays held, even once the right one is typed, so she may still need `--give-up`.
 - If a line can't be rebuilt and no backup has it, she can finish at the end of the entry before it.
   The later lines, and the spare lines that cover them, have to be crossed out, since their numbers
   are used again.

@@ -131,6 +131,41 @@ pub spec fn Rebuild.is_overlooked(self, number: Int) -> Bool {
     and any label, _ in @spares { label.covers(number) }
 }
 
+pub fn Rebuild.last_overlooked(self) -> LineNumber? {
+  claim if result is some(last) { @is_overlooked(last) }
+  claim every number: LineNumber {
+    if @is_overlooked(number) { result is some(last) and number <= last }
+  }
+
+  @spares.keys().filter_map(label => @last_overlooked_in(label)).max()
+}
+
+// A mistyped label could cover more lines than can be listed, so this works back from its last.
+fn Rebuild.last_overlooked_in(self, label: Label) -> LineNumber? {
+  claim if result is some(last) {
+    label.covers(last) and last >= @next_number() and not @ahead.has(last)
+  }
+
+  claim every number: LineNumber {
+    if label.covers(number) and number >= @next_number() and not @ahead.has(number) {
+      result is some(last) and number <= last
+    }
+  }
+
+  var last = label.last
+  while @ahead.has(last) {
+    invariant label.covers(last)
+    invariant every later: LineNumber {
+      if later > last and label.covers(later) { @ahead.has(later) }
+    }
+
+    if last == label.first { return none }
+    last -= label.step
+  }
+
+  if last >= @next_number() { last } else { none }
+}
+
 fn Rebuild.would_skip(self, number: LineNumber) -> Bool {
   number > @first_missing() and not @ahead.has(number)
 }

@@ -57,6 +57,7 @@ data Restore {
 
 data Finish {
   without_notebook: Bool,  // trust the backup, though its last line can't be typed
+  give_up: Bool,           // finish, though the spare lines show lines that weren't typed
 }
 
 type LastLine = Int where it >= 0
@@ -95,7 +96,8 @@ fn run(options: Options) {
     :check(backup) => backups.check(backup.path())
     :restore(backup, how) => restoring.begin(folder, backup?.path(), how.up_to, how.replace)
     :replay => restoring.replay(folder)
-    :finish(last_line, how) => restoring.finish(folder, last_line, not how.without_notebook)
+    :finish(last_line, how) =>
+      restoring.finish(folder, last_line, not how.without_notebook, how.give_up)
   }
 }
 

@@ -21,10 +21,14 @@ pub fn restore(backup: Storeroom, lost: Storeroom, first_tries: [Input]) -> Stor
   // Once the day is closed, no backup brings back a movement that was canceled out or taken back.
   claim if lost.accounts_for(backup) and not lost.needs_entry() { result?.stock == lost.stock }
 
+  // She only has to give up lines if she miscopies a label, so that it goes past her last line.
+  may_give_up = first_tries.any(input => overshoots(input, lost))
+
   var rebuild = Rebuild(backup)
   for input in first_tries {
     // No mistake takes the restore off its course.
     invariant is_under_way(rebuild, backup, lost)
+    invariant may_give_up or has_labels_within(rebuild, lost)
 
     if input is :ordinary(typed) and escapes_check(typed, rebuild, lost) { continue }
     type_in(edit rebuild, input, backup, lost)
@@ -32,6 +36,7 @@ pub fn restore(backup: Storeroom, lost: Storeroom, first_tries: [Input]) -> Stor
 
   for number in rebuild.first_unchecked()..lost.lines.size + 1 {
     invariant is_under_way(rebuild, backup, lost)
+    invariant may_give_up or has_labels_within(rebuild, lost)
     invariant number <= rebuild.next_number()
 
     type_in(edit rebuild, :ordinary(lost.lines[number - 1].as_typed()), backup, lost)
@@ -42,7 +47,15 @@ pub fn restore(backup: Storeroom, lost: Storeroom, first_tries: [Input]) -> Stor
     type_in(edit rebuild, :ordinary(lost.lines[lost.lines.size - 1].as_typed()), backup, lost)
   }
 
-  rebuild.finish(lost.lines.size)
+  rebuild.finish(lost.lines.size, may_give_up: may_give_up)
+}
+
+fn overshoots(input: Input, lost: Storeroom) -> Bool {
+  input is :spare(typed) and typed.label.last > lost.lines.size
+}
+
+spec fn has_labels_within(rebuild: Rebuild, lost: Storeroom) -> Bool {
+  every label, _ in rebuild.spares { label.last <= lost.lines.size }
 }
 
 // Restores from any backup at all, even one that doesn't belong with this notebook. She types any
@@ -116,6 +129,10 @@ fn type_in(edit rebuild: Rebuild, input: Input, backup: Storeroom, lost: Storero
   proved require is_under_way(rebuild, backup, lost)
   proved require if input is :ordinary(typed) { not escapes_check(typed, rebuild, lost) }
   claim is_under_way(rebuild, backup, lost)
+  claim if has_labels_within(old rebuild, lost) and not overshoots(input, lost) {
+    has_labels_within(rebuild, lost)
+  }
+
   claim rebuild.next_number() >= (old rebuild).next_number()
   claim if input is :ordinary(typed)
       and typed.number <= (old rebuild).next_number()
@@ -137,6 +154,7 @@ fn type_in(edit rebuild: Rebuild, input: Input, backup: Storeroom, lost: Storero
 
 spec fn has_gone_on(rebuild: Rebuild, before: Rebuild) -> Bool {
   rebuild.next_number() >= before.next_number()
+    and identical(rebuild.spares, before.spares)
     and rebuild.last_typed >= before.last_typed
     and (rebuild.storeroom.lines.size == before.storeroom.lines.size
       or rebuild.last_typed == rebuild.storeroom.lines.size)

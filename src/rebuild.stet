@@ -183,24 +183,32 @@ pub fn Rebuild.accept(edit self, typed: Typed) -> Progress {
   :entry_applied
 }
 
-// Nothing after a missing last entry can show that it's missing, so she has to say where the
-// notebook ends. Returns none unless that's where the rebuilt storeroom ends too. Numbers are
-// used again after lines are given up, so she has to have typed that line as well, if she can.
-pub fn Rebuild.finish(self, last_in_notebook: Int, has_notebook: Bool = true) -> Storeroom? {
+// Only a spare line can show that a last entry is missing, so she has to say where the notebook
+// ends. Returns none unless that's where the rebuilt storeroom ends too. Numbers are used again
+// after lines are given up, so she has to have typed that line as well, if she can.
+pub fn Rebuild.finish(
+  self,
+  last_in_notebook: Int,
+  has_notebook: Bool = true,
+  may_give_up: Bool = false,
+) -> Storeroom? {
   claim (result is not none)
     == (last_in_notebook == @storeroom.last_confirmed()
-      and (last_in_notebook == @last_typed or not has_notebook))
+      and (last_in_notebook == @last_typed or not has_notebook)
+      and (may_give_up or @last_overlooked() is none))
 
   claim if result is some(restored) {
     restored == @storeroom and last_in_notebook <= restored.lines.size
   }
 
-  // A restore never ends while her spare lines show a line that she hasn't accounted for.
-  claim if result is not none {
+  // Unless she says so, a restore never ends while her spare lines show a line that she hasn't
+  // accounted for.
+  claim if result is not none and not may_give_up {
     every number: LineNumber { not @is_overlooked(number) }
   }
 
   if last_in_notebook != @storeroom.last_confirmed() { return none }
   if has_notebook and last_in_notebook != @last_typed { return none }
+  if not may_give_up and @last_overlooked() is not none { return none }
   @storeroom
 }

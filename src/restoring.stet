@@ -1,6 +1,7 @@
 // The commands that bring the stock back from a backup and the notebook.
 import error
 import io
+import system
 import ./backups
 import ./disk
 import ./inputs { Input }
@@ -26,8 +27,14 @@ pub fn begin(folder: Path, backup: Path?, up_to: Int?, may_replace: Bool) {
 }
 
 pub fn next_steps(rebuild: Rebuild) -> Text {
-  "Use `replay` to type in the notebook from line {rebuild.number_to_ask_for()}.\n"
+  advice = "Use `replay` to type in the notebook from line {rebuild.number_to_ask_for()}.\n"
     + "When it has no more lines, use `finish` with the number of its last one."
+  if what_spares_show(rebuild) is some(warning) { "{warning}\n{advice}" } else { advice }
+}
+
+fn what_spares_show(rebuild: Rebuild) -> Text? {
+  "The spare lines show that the notebook goes on to line {try rebuild.last_overlooked()}. "
+    + "Type each line up to there, or mark it lost."
 }
 
 pub fn show_status(rebuild: Rebuild) {
@@ -166,11 +173,12 @@ fn how_to_check_backup(rebuild: Rebuild) -> Text {
   "\nIf it is, type line {last}, to check the backup against it."
 }
 
-pub fn finish(folder: Path, last: Int, has_notebook: Bool) {
+pub fn finish(folder: Path, last: Int, has_notebook: Bool, may_give_up: Bool) {
   claim before Console.print(_) { disk.finish_rebuild returned _ }
 
   restored = disk.finish_rebuild(folder, rebuild => {
-    rebuild.finish(last, has_notebook) else fail error.other(why_not_finished(rebuild, last))
+    rebuild.finish(last, has_notebook, may_give_up)
+      else fail error.other(system.unquoted_line(why_not_finished(rebuild, last, has_notebook)))
   })
 
   Console.print("Restored. The storeroom has {backups.describe(restored)}.")
@@ -191,7 +199,12 @@ pub fn finish(folder: Path, last: Int, has_notebook: Bool) {
   Console.print("Cross out any spare line that covers them, too.")
 }
 
-fn why_not_finished(rebuild: Rebuild, last: Int) -> LogLine {
+fn why_not_finished(rebuild: Rebuild, last: Int, has_notebook: Bool) -> Text {
+  if what_spares_show(rebuild) is some(warning)
+      and rebuild.finish(last, has_notebook, may_give_up: true) is not none {
+    return "{warning} If a label is miscopied, add --give-up."
+  }
+
   reached = rebuild.storeroom.last_confirmed()
   if rebuild.last_typed < last < reached {
     return "The backup goes on to line {reached}. Type line {last} into `replay`, to check the backup against it."
@@ -205,6 +218,9 @@ fn why_not_finished(rebuild: Rebuild, last: Int) -> LogLine {
     return "Type line {last} into `replay`, to check the backup against it. If it's lost, add --without-notebook."
   }
 
-  missing = rebuild.first_unchecked()
-  "Line {missing} is missing. Use `replay`, or give up all after {reached} by `finish {reached}`."
+  "Line {rebuild.first_unchecked()} is missing. " + match what_spares_show(rebuild) {
+    none => "Use `replay`, or give up all after {reached} by `finish {reached}`."
+    some(warning) => "{warning} If a label is miscopied, "
+      + "give up all after {reached} by `finish {reached} --give-up`."
+  }
 }

@@ -109,6 +109,12 @@ test "a held line that disagrees with its entry drops it, and the later ones sta
 test "a restore can't finish past a lost line, but can give up before it" with scenarios {
   with_line_4_lost(() => {
     _ = replay([line(5), line(6), torn_spares[1]])
+    expect run_command("finish {each(4, 5, 6)}") == refusal(
+      "Line 4 is missing. {goes_on_to(8)} "
+        + "If a label is miscopied, give up all after 3 by `finish 3 --give-up`."
+    )
+
+    _ = replay(["7: lost", line(8)])
     expect run_command("finish {each(4, 5, 6)} {each("", "--without-notebook")}")
       == refusal("Line 4 is missing. Use `replay`, or give up all after 3 by `finish 3`.")
     expect run("finish 3")
@@ -317,5 +323,31 @@ test "the spare lines show that the last page is torn off, and rebuild it" with 
     expect replay(["7: lost", "8: lost"]).ends_with("2027-01-07.\n{asking_for(9)}")
     run_all(["finish 8"])
     expect run("stock") == last_stock
+  })
+}
+
+test "the warning names the last line that isn't accepted, held or lost" with scenarios {
+  with_line_4_lost(() => {
+    _ = replay([line(5), miscopied(line(6), 9), line(7), line(8), "9: lost"])
+    _ = flagged([line(4)])
+    (label, last) = each(("3-9/3", some(6)), ("2-8/3", none), ("7-9/1", none), ("2-11/3", 11))
+    said = replay([torn_spares[0].replace("1-7/3", label)])
+    warning = if last is some(number) { "{goes_on_to(number)}\n" } else { "" }
+    expect said == "Spare line {label} is held.\n{warning}{asking_for(6)}"
+  })
+}
+
+test "--give-up gets past a miscopied label, and past nothing else" with scenarios {
+  on_new_computer(() => {
+    run_all(["restore"])
+    last = each(10, Int.max_value())
+    _ = replay(torn_notebook + [torn_spares[0].replace("1-7/3", "1-{last}/3")])
+    expect run_command("finish 8").stderr.contains(goes_on_to(last))
+    expect run_command("finish {each(6, 7, 9)} --give-up").exit_code == 1
+    run_all(["finish 8 --give-up"])
+    expect run("stock") == last_stock
+
+    run_all(["restore {back_up()} --replace"])
+    expect run_command("finish 8 --give-up").stderr.contains("Type line 8 into `replay`")
   })
 }
