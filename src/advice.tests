@@ -1,0 +1,82 @@
+// Follows the advice that a restore gives, to see where it leads.
+import server/scenarios { run_command }
+import ./shop { back_up, close_day, notebook_lines, on_new_computer, refusal, run, run_all }
+
+// Closes the day, and copies and confirms its lines.
+fn copy_day(edit notebook: List<Text>) {
+  entry = close_day()
+  _ = run("confirm", entry.join("\n"))
+  notebook.extend(entry)
+}
+
+// Restores without a backup, and gives up all but these lines.
+fn start_again_with(notebook: [Text]) {
+  run_all(["restore --replace"])
+  _ = run("replay", notebook.join("\n"))
+  run_all(["finish {notebook.size}"])
+}
+
+// Line 1 has 20 rice. The backup also has a line 2 that adds 100, which was then given up.
+fn with_line_2_given_up(scene: fn(Str, Text)) {
+  on_new_computer(() => {
+    var notebook = List<Text>()
+    run_all(["start", "new rice", "in 20 rice"])
+    copy_day(edit notebook)
+    run_all(["in 100 rice"])
+    copy_day(edit notebook)
+    backup = back_up()
+    start_again_with(notebook[..1])
+    scene(backup, notebook[0])
+  })
+}
+
+fn checking_against(number: Int) -> Text {
+  "line {number} into `replay`, to check the backup against it. {leaving_out(number)}"
+}
+
+fn leaving_out(number: Int) -> Text {
+  "If an earlier restore may have given that line up, or a spare line can rebuild it, "
+    + "begin again without it by `restore BACKUP --replace --up-to {number - 1}`."
+}
+
+const trusting = "If it's lost, add --without-notebook, which trusts the backup unchecked."
+
+test "she's led to --up-to when the line that replaced the backup's is lost" with scenarios {
+  with_line_2_given_up((backup, first_line) => {
+    var later = List<Text>()
+    for sale in ["out 5 rice", "out 2 rice"] {
+      run_all([sale])
+      copy_day(edit later)
+    }
+
+    torn = ([first_line, "2: lost", later[1]] + notebook_lines(run("spare 1"))).join("\n")
+    run_all(["restore {backup} --replace"])
+    expect run_command("replay", input: torn).stdout
+      .ends_with("type line 2, to check the backup against it. {leaving_out(2)}\n")
+    expect run_command("finish 2") == refusal("Type {checking_against(2)} {trusting}")
+
+    run_all(["restore {backup} --replace --up-to 1"])
+    _ = run("replay", torn)
+    run_all(["finish 3"])
+    expect run("stock") == "rice  13\n"
+  })
+}
+
+test "she's led to --up-to when the notebook ends before the backup does" with scenarios {
+  with_line_2_given_up((backup, first_line) => {
+    run_all(["restore {backup} --replace"])
+    expect run_command("finish 1")
+      == refusal("The backup goes on to line 2. Type {checking_against(1)}")
+
+    _ = run("replay", first_line)
+    expect run_command("finish 1 {each("", "--without-notebook")}") == refusal(
+      "The notebook should go on to line 2, at least. If the backup has lines after 1 that an "
+        + "earlier restore gave up, begin again without them by `restore BACKUP --replace --up-to 1`."
+    )
+
+    run_all(["restore {backup} --replace --up-to 1"])
+    _ = run("replay", first_line)
+    run_all(["finish 1"])
+    expect run("stock") == "rice  20\n"
+  })
+}
