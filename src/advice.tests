@@ -80,3 +80,65 @@ test "she's led to --up-to when the notebook ends before the backup does" with s
     expect run("stock") == "rice  20\n"
   })
 }
+
+// The command in backquotes that begins like this.
+fn offered(said: Str, start: Str) -> Str? {
+  said.split('`').first_where(part => part.starts_with(start))
+}
+
+// She types all that the notebook has, and begins again whenever she's told how to.
+fn restore_as_told(backup: Str, typed: [Text], last: Int) {
+  var tried: List<Text> = ["restore BACKUP --replace"]
+  loop {
+    run_all([tried[tried.size - 1].replace("BACKUP", backup)])
+    replayed = run_command("replay", input: typed.join("\n"))
+    finished = run_command("finish {last}")
+    if finished.exit_code == 0 { return }
+
+    said = replayed.stdout + finished.stderr
+    expect said.contains("`restore BACKUP")
+    next = offered(said, "restore BACKUP") else panic("it has just been found")
+    expect not tried.has(Text(next))
+    tried.push(next)
+  }
+}
+
+type DayCount = Int where 0 <= it <= 2
+data Day { has_new_item: Bool, days_given_up: DayCount }
+type History = List<Day> where 1 <= it.size <= 4
+type LinesFromEnd = Int where 0 <= it <= 3
+
+test "whatever was given up or torn, the advice leads every backup to the notebook's stock" (
+  history: History,
+  torn: LinesFromEnd?,
+) with scenarios {
+  on_new_computer(() => {
+    var notebook = List<Text>(), backups = List<Text>()
+    run_all(["start", "new rice", "in 20 rice"])
+    copy_day(edit notebook)
+    var day_ends: List<Int> = [notebook.size]
+    for at, day in history {
+      run_all([if day.has_new_item { "new tomato paste {at}" } else { "out {at + 1} rice" }])
+      copy_day(edit notebook)
+      day_ends.push(notebook.size)
+      backups.push(back_up())
+      if day.days_given_up > 0 {
+        day_ends.truncate(max(day_ends.size - day.days_given_up, 1))
+        notebook.truncate(day_ends[day_ends.size - 1])
+        start_again_with(notebook)
+      }
+    }
+
+    on_paper = run("stock")
+    var typed = notebook + notebook_lines(run("spare 1"))
+    if torn is some(from_end) {
+      number = max(notebook.size - from_end, 1)
+      typed[number - 1] = "{number}: lost"
+    }
+
+    for backup in backups {
+      restore_as_told(backup, typed, notebook.size)
+      expect run("stock") == on_paper
+    }
+  })
+}
