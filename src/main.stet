@@ -56,7 +56,7 @@ data Restore {
 }
 
 data Finish {
-  without_notebook: Bool,  // trust the backup, though its last line can't be typed
+  without_notebook: Bool,  // trust the backup unchecked, as its last line can't be typed
   give_up: Bool,           // finish, though the spare lines show lines that weren't typed
 }
 

@@ -170,7 +170,13 @@ fn likely_slip(typed: Typed, rebuild: Rebuild) -> slips.Guess? {
 fn how_to_check_backup(rebuild: Rebuild) -> Text {
   last = rebuild.storeroom.lines.size
   if rebuild.last_typed == last { return "" }
-  "\nIf it is, type line {last}, to check the backup against it."
+  "\nIf it is, type line {last}, to check the backup against it. {how_to_leave_out(last)}"
+}
+
+// She may be unable to type the line, and then nothing shows whether the backup's is the right one.
+fn how_to_leave_out(number: Int) -> Text {
+  "If an earlier restore may have given that line up, or a spare line can rebuild it, "
+    + "begin again without it by `restore BACKUP --replace --up-to {number - 1}`."
 }
 
 pub fn finish(folder: Path, last: Int, has_notebook: Bool, may_give_up: Bool) {
@@ -207,15 +213,18 @@ fn why_not_finished(rebuild: Rebuild, last: Int, has_notebook: Bool) -> Text {
 
   reached = rebuild.storeroom.last_confirmed()
   if rebuild.last_typed < last < reached {
-    return "The backup goes on to line {reached}. Type line {last} into `replay`, to check the backup against it."
+    return "The backup goes on to line {reached}. Type {line_to_check(last)}"
   }
 
   if last < reached {
-    return "The notebook should go on to line {reached}, at least."
+    return "The notebook should go on to line {reached}, at least. "
+      + "If the backup has lines after {last} that an earlier restore gave up, "
+      + "begin again without them by `restore BACKUP --replace --up-to {last}`."
   }
 
   if last == reached {
-    return "Type line {last} into `replay`, to check the backup against it. If it's lost, add --without-notebook."
+    return "Type {line_to_check(last)} "
+      + "If it's lost, add --without-notebook, which trusts the backup unchecked."
   }
 
   "Line {rebuild.first_unchecked()} is missing. " + match what_spares_show(rebuild) {
@@ -223,4 +232,8 @@ fn why_not_finished(rebuild: Rebuild, last: Int, has_notebook: Bool) -> Text {
     some(warning) => "{warning} If a label is miscopied, "
       + "give up all after {reached} by `finish {reached} --give-up`."
   }
+}
+
+fn line_to_check(number: Int) -> Text {
+  "line {number} into `replay`, to check the backup against it. {how_to_leave_out(number)}"
 }

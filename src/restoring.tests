@@ -107,7 +107,10 @@ test "missing last lines are flagged, and trading waits for the restore" with sc
     run_all(["restore {backup}"])
     _ = run("replay", notebook[2..4].join("\n"))
     expect run_command("finish 5").stderr.contains("Line 5 is missing")
-    expect run_command("finish 3") == refusal("The notebook should go on to line 4, at least.")
+    expect run_command("finish 3") == refusal(
+      "The notebook should go on to line 4, at least. If the backup has lines after 3 that an "
+        + "earlier restore gave up, begin again without them by `restore BACKUP --replace --up-to 3`."
+    )
     for command in ["stock", "in 1 rice", "undo", "close", "confirm", "backup stick"] {
       expect run_command(command).stderr.contains("A restore is under way.")
     }
