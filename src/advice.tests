@@ -142,3 +142,28 @@ test "whatever was given up or torn, the advice leads every backup to the notebo
     }
   })
 }
+
+test "a backup from between closing and confirming is trusted, and isn't offered as giving up"
+    with scenarios {
+  on_new_computer(() => {
+    var notebook = List<Text>()
+    run_all(["start", "new rice", "in 20 rice"])
+    copy_day(edit notebook)
+    run_all(["in 100 rice"])
+    unconfirmed = close_day()
+    run_all(["restore {back_up()} --replace"])
+    _ = run("replay", "{notebook[0]}\n2: lost")
+
+    finish = each("finish 2 --without-notebook", "finish 1")
+    if each(false, true) {
+      expect run_command("finish 2") == refusal("Type {checking_against(2)} {trusting}")
+      expect run_command("finish 3") == refusal(
+        "Line 2 is missing. Use `replay`, or give up all after 2 by `finish 2`. "
+          + "Before that, type {checking_against(2)} {trusting}"
+      )
+    }
+
+    run_all([finish])
+    expect run("stock") == "rice  120\n" and close_day() == unconfirmed
+  })
+}
