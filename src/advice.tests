@@ -167,3 +167,74 @@ test "a backup from between closing and confirming is trusted, and isn't offered
     expect run("stock") == "rice  120\n" and close_day() == unconfirmed
   })
 }
+
+type Count = Int where 0 <= it <= 5
+type Number = Int where 1 <= it <= 5
+type Typing = line(Number) | lost(Number) | spare(Number)
+type Typings = List<Typing> where it.size <= 4
+
+// The backup has the first few of five lines, and hasn't seen them all confirmed.
+fn with_restore_begun(days_in_backup: Int, confirmed: Int, scene: fn([Text])) {
+  on_new_computer(() => {
+    run_all(["start", "new rice", "new palm oil", "in 20 rice", "in 8 palm oil"])
+    var backups: List<Text> = [back_up()], notebook = List<Text>()
+    for day in 0..4 {
+      if day > 0 { run_all(["out {day} rice"]) }
+      for line in close_day() { notebook.push_unique(line) }
+      _ = run_command("confirm", input: notebook.first_items(confirmed).join("\n"))
+      backups.push(back_up())
+    }
+
+    expect notebook.size == 5
+    run_all(["restore {backups[min(days_in_backup, 4)]} --replace"])
+    scene(notebook)
+  })
+}
+
+fn number_after(words: Str, said: Str) -> Int? {
+  rest = try said.cut_text(words).1
+  rest[..rest.skip(0, ascii_set("0123456789"))].to_int()
+}
+
+// Runs the command, which has to succeed, and then puts the working file back as it was.
+fn tried_out(command: Str) -> Text {
+  before = scenarios.read_file_bytes(shop.working_file) else panic("a restore is under way")
+  said = run(command)
+  scenarios.write_file(shop.working_file, before)
+  said
+}
+
+test "wherever a restore has got to, each thing that finish offers does what it says" (
+  days_in_backup: Count,
+  confirmed: Count,
+  typed_in_order: Count,
+  typings: Typings,
+  last: Count,
+  is_trusted: Bool,
+) with scenarios {
+  with_restore_begun(days_in_backup, confirmed, notebook => {
+    _ = run("replay", notebook[..typed_in_order].join("\n"))
+    for typing in typings {
+      _ = run_command("replay", input: match typing {
+        :line(number) => notebook[number - 1]
+        :lost(number) => "{number}: lost"
+        :spare(number) => "{number}-{number}/1: {"0000".repeat(6)}"
+      })
+    }
+
+    command = "finish {last} {if is_trusted { "--without-notebook" } else { "" }}"
+    said = run_command(command).stderr
+    way_out = offered(said, "finish") else command
+    finish = "{way_out} {if said.contains("add --give-up") { "--give-up" } else { "" }}"
+    ending = number_after("give up all after ", said)
+      .map(kept => "If the notebook has any lines after {kept}, cross them out.")
+    if said.contains("add --without-notebook") {
+      expect tried_out("{finish} --without-notebook").contains(ending else "Restored.")
+    }
+
+    if number_after("ype line ", said) is some(number) { _ = run("replay", notebook[number - 1]) }
+    if ending is not none or said.contains("--give-up") or said.contains("--without-notebook") {
+      expect run(finish).contains(ending else "Restored.")
+    }
+  })
+}

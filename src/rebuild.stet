@@ -201,6 +201,11 @@ pub fn Rebuild.finish(
     restored == @storeroom and last_in_notebook <= restored.lines.size
   }
 
+  // She can always choose to trust all that the backup has.
+  claim if last_in_notebook == @storeroom.lines.size and not has_notebook and may_give_up {
+    result is not none
+  }
+
   // Unless she says so, a restore never ends while her spare lines show a line that she hasn't
   // accounted for.
   claim if result is not none and not may_give_up {
