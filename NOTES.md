@@ -21,6 +21,7 @@ None.
     changes nothing.
 12. Unless I add `--give-up`, a restore never ends while my spare lines show a line that isn't
     accepted, held or marked lost.
+13. A restore's advice does what it says it will.
 
 ## Other rules
 - Quantities are whole numbers, and never below zero. For half bags, make an item with a smaller unit.
@@ -44,7 +45,7 @@ None.
   doesn't wait for the disk, so it can show one that a power cut would take back.
 - Nothing can be recorded, closed, given spare lines or backed up until a restore is finished.
 - A restore only ends when she gives the number of the notebook's last line, and has typed that line
-  or had it rebuilt.
+  or had it rebuilt, or adds `--without-notebook`.
 - Only a spare line that's held shows that the notebook goes on, so one that was flagged doesn't. A
   miscopied label stays held, even once the right one is typed, so she may still need `--give-up`.
 - If a line can't be rebuilt and no backup has it, she can finish at the end of the entry before it.
@@ -55,8 +56,10 @@ None.
   even those that were taken back after it was made. `undo` can then take them back.
 - A line that the backup has counts as accepted, so marking it lost changes nothing, and it isn't
   rebuilt. If the backup never saw it confirmed, `close` shows it after the restore. If it's the
-  notebook's last line, she has to `finish` at the last confirmed line, or trust the backup with
-  `--without-notebook`, or else restore `--up-to` an earlier line, which does rebuild it.
+  notebook's last line, she has to trust the backup with `--without-notebook`, or restore `--up-to` an
+  earlier line, which does rebuild it.
+- `finish` at a backup's last confirmed line keeps its later lines too, unchecked, for `close` to show.
+  Only `--up-to` gives up a backup's lines.
 - A backup never replaces a different one, and its folder has to exist already. There's a warning if
   it's on the same file system as the working file, but none for another partition, or for memory.
 - A sound working file that `--replace` set aside can be given to `restore` as a backup, unless it was

@@ -232,7 +232,12 @@ test "wherever a restore has got to, each thing that finish offers does what it 
       expect tried_out("{finish} --without-notebook").contains(ending else "Restored.")
     }
 
-    if number_after("ype line ", said) is some(number) { _ = run("replay", notebook[number - 1]) }
+    if number_after("ype line ", said) is some(number) {
+      // It may go on to say that a later line can't be rebuilt.
+      expect run_command("replay", input: notebook[number - 1]).stdout
+        .starts_with("Line {number} is already here")
+    }
+
     if ending is not none or said.contains("--give-up") or said.contains("--without-notebook") {
       expect run(finish).contains(ending else "Restored.")
     }

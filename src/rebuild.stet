@@ -193,7 +193,8 @@ pub fn Rebuild.finish(
   may_give_up: Bool = false,
 ) -> Storeroom? {
   claim (result is not none)
-    == (last_in_notebook == @storeroom.last_confirmed()
+    == ((last_in_notebook == @storeroom.last_confirmed()
+        or (last_in_notebook == @storeroom.lines.size and not has_notebook))
       and (last_in_notebook == @last_typed or not has_notebook)
       and (may_give_up or @last_overlooked() is none))
 
@@ -212,7 +213,8 @@ pub fn Rebuild.finish(
     every number: LineNumber { not @is_overlooked(number) }
   }
 
-  if last_in_notebook != @storeroom.last_confirmed() { return none }
+  trusts_whole_backup = not has_notebook and last_in_notebook == @storeroom.lines.size
+  if last_in_notebook != @storeroom.last_confirmed() and not trusts_whole_backup { return none }
   if has_notebook and last_in_notebook != @last_typed { return none }
   if not may_give_up and @last_overlooked() is not none { return none }
   @storeroom

@@ -183,8 +183,10 @@ pub fn finish(folder: Path, last: Int, has_notebook: Bool, may_give_up: Bool) {
   claim before Console.print(_) { disk.finish_rebuild returned _ }
 
   restored = disk.finish_rebuild(folder, rebuild => {
-    rebuild.finish(last, has_notebook, may_give_up)
-      else fail error.other(system.unquoted_line(why_not_finished(rebuild, last, has_notebook)))
+    rebuild.finish(last, has_notebook, may_give_up) else {
+      why = why_not_finished(rebuild, last, has_notebook, may_give_up)
+      fail error.other(system.unquoted_line(why))
+    }
   })
 
   Console.print("Restored. The storeroom has {backups.describe(restored)}.")
@@ -205,35 +207,51 @@ pub fn finish(folder: Path, last: Int, has_notebook: Bool, may_give_up: Bool) {
   Console.print("Cross out any spare line that covers them, too.")
 }
 
-fn why_not_finished(rebuild: Rebuild, last: Int, has_notebook: Bool) -> Text {
-  if what_spares_show(rebuild) is some(warning)
-      and rebuild.finish(last, has_notebook, may_give_up: true) is not none {
-    return "{warning} If a label is miscopied, add --give-up."
+// Whatever this offers, it names all that she has to do for it.
+fn why_not_finished(rebuild: Rebuild, last: Int, has_notebook: Bool, may_give_up: Bool) -> Text {
+  (reached, end) = (rebuild.storeroom.last_confirmed(), rebuild.storeroom.lines.size)
+  if last > end {
+    return "Line {rebuild.first_unchecked()} is missing. {how_to_give_up(rebuild)}"
   }
 
-  reached = rebuild.storeroom.last_confirmed()
-  if rebuild.last_typed < last < reached {
-    return "The backup goes on to line {reached}. Type {line_to_check(last)}"
-  }
+  if last != reached and last != end {
+    if last > rebuild.last_typed {
+      return "The backup goes on to line {if last < reached { reached } else { end }}. "
+        + "Type {line_to_check(last)}"
+    }
 
-  if last < reached {
     return "The notebook should go on to line {reached}, at least. "
       + "If the backup has lines after {last} that an earlier restore gave up, "
       + "begin again without them by `restore BACKUP --replace --up-to {last}`."
   }
 
-  if last == reached {
-    return "Type {line_to_check(last)} "
-      + "If it's lost, add --without-notebook, which trusts the backup unchecked."
+  var reasons = List<Text>()
+  if has_notebook and last != rebuild.last_typed {
+    reasons.push("Type {line_to_check(last)} {how_to_trust}")
   }
 
-  "Line {rebuild.first_unchecked()} is missing. " + match what_spares_show(rebuild) {
-    none => "Use `replay`, or give up all after {reached} by `finish {reached}`."
-    some(warning) => "{warning} If a label is miscopied, "
-      + "give up all after {reached} by `finish {reached} --give-up`."
+  if not may_give_up and what_spares_show(rebuild) is some(warning) {
+    reasons.push("{warning} If a label is miscopied, add --give-up.")
   }
+
+  reasons.join(" ")
+}
+
+// `finish` keeps every line of the storeroom, confirmed or not, so only later ones can be given up.
+fn how_to_give_up(rebuild: Rebuild) -> Text {
+  end = rebuild.storeroom.lines.size
+  offer = match what_spares_show(rebuild) {
+    none => "Use `replay`, or give up all after {end} by `finish {end}`."
+    some(warning) =>
+      "{warning} If a label is miscopied, give up all after {end} by `finish {end} --give-up`."
+  }
+
+  if rebuild.last_typed == end { return offer }
+  "{offer} Before that, type {line_to_check(end)} {how_to_trust}"
 }
 
 fn line_to_check(number: Int) -> Text {
   "line {number} into `replay`, to check the backup against it. {how_to_leave_out(number)}"
 }
+
+const how_to_trust = "If it's lost, add --without-notebook, which trusts the backup unchecked."
