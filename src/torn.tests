@@ -351,3 +351,62 @@ test "--give-up gets past a miscopied label, and past nothing else" with scenari
     expect run_command("finish 8 --give-up").stderr.contains("Type line 8 into `replay`")
   })
 }
+
+test "the ticket's corrected notebook is restored by its second run" with scenarios {
+  on_new_computer(() => {
+    expect run("restore") == asking_for(1)
+    held = "Line 1 is lost.\n" + List.filled_by(6, at => "Line {at + 2} is held.\n").join("")
+    var torn: List<Text> = [Text("1: lost")] + torn_notebook[1..7]
+    slips = torn.map(text => text.replace("KN60", "KN6D").replace("K0CM", "K0GM"))
+    expect flagged(slips + torn_spares[..1])
+      == "{held}Spare line 1-7/3 is held.\nLine 1 can't be rebuilt. Check these: 4, 7, 1-7/3\n"
+
+    expect replay(torn + torn_spares[..2]) == held + """
+      Line 1 is rebuilt. Write it in the notebook:
+        1: JEHJ NJD4 J824 YG0C DWF8 RYDV
+      Line 1 is right. Its entry goes on.
+      Line 2 is right. Its entry goes on.
+      Line 3 is right. The stock is back to the closing on 2027-01-04.
+      Line 4 is right. Its entry goes on.
+      Line 5 is right. The stock is back to the closing on 2027-01-05.
+      Line 6 is right. The stock is back to the closing on 2027-01-06.
+      Line 7 is right. Its entry goes on.
+      Spare line 1-7/3 is held.
+      Spare line 2-8/3 is held.
+      {goes_on_to(8)}
+      {asking_for(8)}
+      """
+    expect run_command("finish 6")
+      == refusal("{goes_on_to(8)} If a label is miscopied, add --give-up.")
+    expect replay(["8: lost"]) == """
+      Line 8 is lost.
+      Line 8 is rebuilt. Write it in the notebook:
+        8: 18Y5 YY7M
+      Line 8 is right. The stock is back to the closing on 2027-01-07.
+      {asking_for(9)}
+      """
+    expect run("finish 8") == """
+      Restored. The storeroom has 6 items and goes up to line 8, closed on 2027-01-07.
+      Record again whatever moved after that.
+      If the notebook has any lines after 8, cross them out.
+      Cross out any spare line that covers them, too.
+
+      """
+
+    expect run("--folder data/paperstock/v restore {shop.working_file}")
+      == "The backup has 6 items and goes up to line 8, closed on 2027-01-07.\n{asking_for(9)}"
+    outcome = run_command("--folder data/paperstock/v finish 8")
+    expect outcome.exit_code == 1 and outcome.stdout == "" and outcome.stderr.contains("--up-to 7`")
+  })
+}
+
+test "a miscopied label doesn't stop the corrected notebook" with scenarios {
+  on_new_computer(() => {
+    run_all(["restore"])
+    torn = [Text("1: lost")] + torn_notebook[1..]
+    _ = flagged([torn_spares[0].replace("1-7/3", "1-4/3")] + torn[..4])
+    _ = replay(torn_spares[..1] + torn)
+    run_all(["finish 8"])
+    expect run("stock") == last_stock
+  })
+}
