@@ -410,3 +410,50 @@ test "a miscopied label doesn't stop the corrected notebook" with scenarios {
     expect run("stock") == last_stock
   })
 }
+
+type Copying = right | slip | lost
+type SpareCopying = right | slip | wrong_label | left_out
+type FirstLost = Int where 1 <= it <= 8
+type LostCount = Int where 1 <= it <= 3
+
+test "whatever slips were held before, the corrected notebook restores in one piped run" (
+  earlier: [Copying; 7],
+  earlier_spares: [SpareCopying; 3],
+  first_lost: FirstLost,
+  lost_count: LostCount,
+  has_spares_first: Bool,
+) with scenarios {
+  on_new_computer(() => {
+    run_all(["restore"])
+    var tries: List<Text> = ["1: lost"]
+    for at, copying in earlier {
+      tries.push(match copying {
+        :right => line(at + 2)
+        :slip => miscopied(line(at + 2), 9)
+        :lost => "{at + 2}: lost"
+      })
+    }
+
+    for at, copying in earlier_spares {
+      spare = torn_spares[at]
+      tries.push(match copying {
+        :right => spare
+        :slip => miscopied(spare, 9)
+        :wrong_label => "{at + 1}-{at + 3}/1{spare[5..]}"
+        :left_out => ""
+      })
+    }
+
+    for text in tries { _ = run_command("replay", input: text) }
+
+    torn = List.filled_by(8, at => if first_lost <= at + 1 < first_lost + lost_count {
+      "{at + 1}: lost"
+    } else {
+      line(at + 1)
+    })
+
+    _ = replay(if has_spares_first { torn_spares + torn } else { torn + torn_spares })
+    run_all(["finish 8"])
+    expect run("stock") == last_stock
+  })
+}
