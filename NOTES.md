@@ -1,7 +1,10 @@
 # Notes
 
 ## Open questions about the spec
-None.
+- **Is a wrong line that passes its check one of rule 14's "slips"?** It's taken not to be. If a
+  crossed-out line, or one from another notebook's first entry, was held before, it can be accepted
+  before the piped lines reach its correction. They then stop at the disagreement, and she has to pipe
+  them again, or begin again as she's told to.
 
 ## Rules that must always hold
 1. A movement that the recorder says it saved is still there after a crash or a power cut, even if
@@ -22,6 +25,8 @@ None.
 12. Unless I add `--give-up`, a restore never ends while my spare lines show a line that isn't
     accepted, held or marked lost.
 13. A restore's advice does what it says it will.
+14. A corrected notebook that would restore in full from a fresh start also does so in one piped run,
+    whatever slips were held before.
 
 ## Other rules
 - Quantities are whole numbers, and never below zero. For half bags, make an item with a smaller unit.
@@ -75,6 +80,8 @@ None.
   the run is cut off just before it's shown, the notebook still lacks it, and its spare line can't
   make up for a second loss.
 - A line isn't rebuilt unless its padding works out as 0, so no slip in a spare line goes unnoticed.
-- A line that can't be rebuilt is flagged again after each line that she types. After an exact
-  repeat in piped lines, that's put off until they end, so she can pipe the corrected notebook again.
+- A line that can't be rebuilt is flagged again after each line that she types. With piped lines,
+  that's done once, when they end, if it's still so. It isn't done if another mistake stops them first.
+- If a line that an earlier run held fails its check, that's reported at once, but piped lines go on.
+  They end with exit 1 unless they gave that line again, or marked it lost.
 - The lines catch mistakes, and are neither secret nor proof against forgery.

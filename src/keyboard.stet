@@ -35,6 +35,10 @@ pub fn say(message: Str) { io.write_stdout("{message}\n") }
 
 pub fn flag(mistake: Str) {
   say(mistake)
+  stop_if_piped()
+}
+
+pub fn stop_if_piped() {
   if not is_person() {
     fail error.other("Stopped at that line. `status` shows how far it got.")
   }

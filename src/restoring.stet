@@ -68,11 +68,15 @@ pub fn replay(folder: Path) {
   }
 
   // Marking one of the backup's lines as lost changes nothing, but she can't be kept at its prompt.
-  var past_torn = 1, put_off: Text? = none
+  var past_torn = 1
+
+  // Piped lines may have a correction further on, for a line that can't be rebuilt or for a slip
+  // that an earlier run held. So those only stop them once they end.
+  var put_off: Text? = none, last_failed: LineNumber? = none, given = Set<LineNumber>()
   while keyboard.next_line(edit input, "{max(rebuild.number_to_ask_for(), past_torn)}")
       is some(entered) {
     var events = List<Event>()
-    changed = disk.change_rebuild(
+    rebuild = disk.change_rebuild(
       folder,
       (edit saved) => events = saved.replay(entered),
     ) catch Fault(fault) {
@@ -80,23 +84,23 @@ pub fn replay(folder: Path) {
       continue
     }
 
-    is_repeat = changed.next_number() == rebuild.next_number()
-      and changed.ahead == rebuild.ahead
-      and changed.spares == rebuild.spares
-    rebuild = changed
     for event in events { announce(event, rebuild) }
     if entered is :lost(typed) and typed.number <= rebuild.storeroom.lines.size {
       past_torn = max(past_torn, typed.number + 1)
     }
 
-    // An exact repeat doesn't stop piped lines, since the correction may be further on.
-    put_off = why_not_rebuilt(rebuild)
-    if (keyboard.is_person() or not is_repeat) and put_off.take() is some(why) {
-      keyboard.flag(why)
+    if entered is :ordinary(typed) | :lost(typed) { given.add(typed.number) }
+    if events.last() is some(:failed(_, held)) {
+      if given.has(held.number) { keyboard.stop_if_piped() }
+      last_failed = held.number
     }
+
+    put_off = why_not_rebuilt(rebuild)
+    if keyboard.is_person() and put_off.take() is some(why) { keyboard.say(why) }
   }
 
   if put_off is some(why) { keyboard.flag(why) }
+  if last_failed is some(number) and not given.has(number) { keyboard.stop_if_piped() }
   keyboard.say(next_steps(rebuild))
 }
 
@@ -117,7 +121,7 @@ fn announce(event: Event, rebuild: Rebuild) {
     :held(entered) => keyboard.say("{entered.title()} is held.")
     :rebuilt(line) =>
       keyboard.say("Line {line.number} is rebuilt. Write it in the notebook:\n  {line}")
-    :failed(fault, typed) => keyboard.flag(explain(fault, :ordinary(typed), rebuild))
+    :failed(fault, typed) => keyboard.say(explain(fault, :ordinary(typed), rebuild))
   }
 }
 

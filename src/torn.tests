@@ -276,14 +276,40 @@ test "whatever fails, lines are rebuilt and applied together or not at all" with
   })
 }
 
-test "piped lines stop as soon as they reach a line that can't be rebuilt" with scenarios {
+test "a line that can't be rebuilt is reported once, when the piped lines end" with scenarios {
   with_line_4_lost(() => {
     _ = replay([line(5), miscopied(line(6), 9), "7: lost"])
     _ = flagged([line(4)])
     _ = replay([miscopied(torn_spares[0], 9)])
     expect flagged([line(6), line(8)])
-      .ends_with("2027-01-06.\nLine 7 can't be rebuilt. Check these: 1-7/3\n")
-    expect run("status").ends_with(asking_for(8))
+      .ends_with("2027-01-06.\nLine 8 is held.\nLine 7 can't be rebuilt. Check these: 1-7/3\n")
+    expect run("status").ends_with(asking_for(9))
+  })
+}
+
+test "a person is told at once that a line can't be rebuilt" with scenarios {
+  with_line_4_lost(() => {
+    typing = start_command("replay", has_terminal: true)
+    type_line(typing, torn_spares[0].replace("1-7/3", "4-4/3"), "Line 4 can't be rebuilt.")
+    typing.type_text("\n")
+    expect typing.wait_for_exit(1s) == 0
+    expect typing.terminal_output().count("can't be rebuilt") == 1
+  })
+}
+
+test "a held slip stops the run that typed it at once, and a later run only if it isn't corrected"
+    with scenarios {
+  with_line_4_lost(() => {
+    held: List<Text> = [line(5), miscopied(line(6), 9)]
+    rest: List<Text> = [line(4), torn_spares[2]]
+    if each(true, false) {
+      expect flagged(held + rest + [line(6)]).ends_with("^\n")
+    } else {
+      _ = replay(held)
+      expect flagged(rest).ends_with("^\nSpare line 3-6/3 is held.\n")
+    }
+
+    expect run("status").ends_with(asking_for(6))
   })
 }
 
