@@ -40,6 +40,19 @@ test "a space or a mark that she can't see doesn't make a second item" with scen
   })
 }
 
+test "a direction mark doesn't count, in any command that takes a name" with scenarios {
+  in_stocked_shop(() => {
+    mark = each("\u{200e}", "\u{200f}", "\u{61c}", "\u{202a}", "\u{202c}", "\u{2066}", "\u{2069}")
+    expect run("in 5 rice{mark}") == "Saved. rice: 25\n"
+    expect run("out 1 {mark}ri{mark}ce") == "Saved. rice: 24\n"
+    expect run("count 3 palm {mark} oil") == "Saved. palm oil: 3\n"
+    expect run("new {mark}salt{mark}") == "Saved. salt: 0\n"
+    expect run_command("new rice{mark}") == refusal(`"rice" is already an item.`)
+    expect run_command("new {mark}")
+      == refusal("An item's name can't be blank, or have control characters.")
+  })
+}
+
 test "lost files aren't taken for an empty storeroom" with scenarios {
   on_new_computer(() => {
     outcome = run_command(each("stock", "new rice"))
