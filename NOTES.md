@@ -30,8 +30,8 @@
 
 ## Other rules
 - Quantities are whole numbers, and never below zero. For half bags, make an item with a smaller unit.
-- Capitals, extra spaces of any kind and invisible marks in an item's name don't count, and names are
-  shown in small letters.
+- Capitals, extra spaces of any kind and invisible marks in an item's name don't count, and nor do
+  direction marks. Names are shown in small letters.
 - An item has to be listed before it moves, so a misspelled name is refused. Items are never renamed.
   One is only removed by taking back its `new`, so never once its day is closed.
 - A day whose movements cancel out, or were all taken back, still gets a line. A day on which nothing

@@ -32,8 +32,19 @@ fn is_name(text: Str) -> Bool {
   not text.is_empty() and not text.char_list().any(c => c.is_unsafe_to_print())
 }
 
+// These are the only invisible marks that no name can have, since they could reorder what's
+// printed.
+fn is_direction_mark(character: Char) -> Bool {
+  unicode.is_default_ignorable(character) and character.is_unsafe_to_print()
+}
+
 fn with_blanks_as_typed(typed: Str) -> Name? {
-  Name.of(unicode.name_key(typed).words().list().join(" "))
+  var kept = ""
+  for character in typed.chars {
+    if not is_direction_mark(character) { kept.push_char(character) }
+  }
+
+  Name.of(unicode.name_key(kept).words().list().join(" "))
 }
 
 // Evens out capitals, spaces, accents and invisible marks, so that every way of typing a name finds

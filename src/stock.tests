@@ -51,6 +51,7 @@ test "items that an earlier version listed with odd blanks can all still be name
   names: List<Name> = ["palm\u{a0}oil", "palm oil", "\u{200b}", "rice\u{200b}"]
   stock = Stock { items: names.map(name => Item { name, quantity: 0 }) }
   expect names.all(name => stock.name_for(name) == name)
+  expect names.all(name => stock.name_for("{name}\u{200e}") == name)
   expect stock.name_for("Rice") == "rice\u{200b}" and stock.name_for("Salt\u{a0}") == "salt"
 }
 
