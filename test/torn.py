@@ -40,3 +40,13 @@ said = restored.run("replay", lines=spares[::-1]).splitlines()
 assert [line.strip() for line in said if line.startswith("  ")] == notebook[139:189]
 restored.run("finish", len(notebook))
 assert restored.stock() == tally
+
+# Every line after the gap is first held with a slip. The corrected notebook then takes one run.
+slipped = [line[:-1] + ("X" if line[-1] != "X" else "Y") if at > lost[-1] else line
+           for at, line in enumerate(torn, 1)]
+corrected = Shop("corrected")
+corrected.run("restore")
+corrected.run("replay", lines=slipped)
+corrected.run("replay", lines=spares + torn)
+corrected.run("finish", len(notebook))
+assert corrected.stock() == tally
