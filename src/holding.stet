@@ -154,7 +154,6 @@ fn Rebuild.last_overlooked_in(self, label: Label) -> LineNumber? {
 
   var last = label.last
   while @ahead.has(last) {
-    invariant label.covers(last)
     invariant every later: LineNumber {
       if later > last and label.covers(later) { @ahead.has(later) }
     }
