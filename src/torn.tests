@@ -483,3 +483,79 @@ test "whatever slips were held before, the corrected notebook restores in one pi
     expect run("stock") == last_stock
   })
 }
+
+test "a notebook that's restored as far as a held slip carries on, and makes a good backup"
+    with scenarios {
+  on_new_computer(() => {
+    expect run("restore") == asking_for(1)
+    slip = "6: 4277 2A51 FY95 3JC3"
+    typed: List<Text> = [
+      torn_spares[1],
+      line(1),
+      line(2),
+      line(3),
+      "4: lost",
+      line(5),
+      slip,
+      line(4),
+      line(6),
+    ]
+    expect flagged(typed) == """
+      Spare line 2-8/3 is held.
+      Line 1 is right. Its entry goes on.
+      Line 2 is right. Its entry goes on.
+      Line 3 is right. The stock is back to the closing on 2027-01-04.
+      Line 4 is lost.
+      Line 5 is held.
+      Line 6 is held.
+      Line 4 is right. Its entry goes on.
+      Line 5 is right. The stock is back to the closing on 2027-01-05.
+      Line 6 fails its check. Most likely one character is wrong.
+      If this could be what was meant, correct the notebook and type it in:
+        6: 4207 2A51 FY95 3JC3
+             ^
+
+      """
+    expect run("finish 5 --give-up") == """
+      Restored. The storeroom has 5 items and goes up to line 5, closed on 2027-01-05.
+      Record again whatever moved after that.
+      If the notebook has any lines after 5, cross them out.
+      Cross out any spare line that covers them, too.
+
+      """
+    expect run("out 1 Palm\u{200e} \u{a0}OIL\u{200b}") == "Saved. palm oil: 24\n"
+    expect run("spare 2") == """
+      Copy this into the notebook, then type it back with `confirm`:
+
+      1-5/2: 59TR 5E3F AFFX HX8K DWF8 RYDV
+      2-4/2: XY81 68FY K31H PHEM WDJ0 5P82
+
+      """
+
+    outcome = run_command("confirm", input: """
+      5: J9JR F9KJ
+      1-5/2: 59TR 5E3F AFFX HX8K DWF8 RYDV
+      2-4/2: XY81 6XFY K31H PHEM WDJ0 5P82
+      """)
+    expect outcome.exit_code == 1 and outcome.stderr.contains("Stopped")
+    expect outcome.stdout == """
+      Line 5 is right.
+      Spare line 1-5/2 is right.
+      Spare line 2-4/2 is different. Make sure that the notebook says this, and type it again:
+        2-4/2: XY81 68FY K31H PHEM WDJ0 5P82
+                     ^
+
+      """
+
+    expect run("--folder data/paperstock/v restore {shop.working_file} --up-to 4")
+      == "The part of the backup that's used has 4 items and goes up to line 3, "
+        + "closed on 2027-01-04.\n{asking_for(4)}"
+    expect run("--folder data/paperstock/v finish 3 --without-notebook") == """
+      Restored. The storeroom has 4 items and goes up to line 3, closed on 2027-01-04.
+      Record again whatever moved after that.
+      If the notebook has any lines after 3, cross them out.
+      Cross out any spare line that covers them, too.
+
+      """
+  })
+}
