@@ -81,6 +81,15 @@ test "she's led to --up-to when the notebook ends before the backup does" with s
   })
 }
 
+test "the help says what each of finish's options is for" with scenarios {
+  on_new_computer(() => {
+    expect run("finish --help").contains(
+      "  --without-notebook  trust the backup unchecked, as its last line can't be typed\n"
+        + "  --give-up           finish, though the spare lines show lines that weren't typed\n"
+    )
+  })
+}
+
 // The command in backquotes that begins like this.
 fn offered(said: Str, start: Str) -> Str? {
   said.split('`').first_where(part => part.starts_with(start))

@@ -7,6 +7,7 @@ import zone
 import ./backups
 import ./copying
 import ./disk
+import ./rebuild { Waivers }
 import ./recording
 import ./restoring
 import ./spares { Step }
@@ -48,16 +49,11 @@ type Command =
   | check(backup: cli.File)  // say whether a backup is sound
   | restore(backup: cli.File?, Restore)  // begin a restore, from a backup or from line 1
   | replay  // type the notebook's lines into the restore
-  | finish(last_line: LastLine, Finish)  // end the restore at the notebook's last line
+  | finish(last_line: LastLine, Waivers)  // end the restore at the notebook's last line
 
 data Restore {
   replace: Bool,     // set aside the working file that's there
   up_to: LastLine?,  // leave out all that the backup has after line N
-}
-
-data Finish {
-  without_notebook: Bool,  // trust the backup unchecked, as its last line can't be typed
-  give_up: Bool,           // finish, though the spare lines show lines that weren't typed
 }
 
 type LastLine = Int where it >= 0
@@ -96,8 +92,7 @@ fn run(options: Options) {
     :check(backup) => backups.check(backup.path())
     :restore(backup, how) => restoring.begin(folder, backup?.path(), how.up_to, how.replace)
     :replay => restoring.replay(folder)
-    :finish(last_line, how) =>
-      restoring.finish(folder, last_line, not how.without_notebook, how.give_up)
+    :finish(last_line, waivers) => restoring.finish(folder, last_line, waivers)
   }
 }
 

@@ -4,7 +4,7 @@
 // program never runs this. It's here to be proved.
 import ./inputs { Input }
 import ./lines { Line, Typed }
-import ./rebuild { Rebuild }
+import ./rebuild { Rebuild, Waivers }
 import ./stock { Movement }
 import ./storeroom { Storeroom }
 
@@ -47,7 +47,7 @@ pub fn restore(backup: Storeroom, lost: Storeroom, first_tries: [Input]) -> Stor
     type_in(edit rebuild, :ordinary(lost.lines[lost.lines.size - 1].as_typed()), backup, lost)
   }
 
-  rebuild.finish(lost.lines.size, may_give_up: may_give_up)
+  rebuild.finish(lost.lines.size, Waivers { give_up: may_give_up }) catch _ { return none }
 }
 
 fn overshoots(input: Input, lost: Storeroom) -> Bool {
@@ -76,7 +76,7 @@ pub fn restore_from_any(backup: Storeroom, notebook: [Line], picked: [Int]) -> S
     _ = rebuild.accept(line.as_typed()) catch _ { continue }
   }
 
-  rebuild.finish(notebook.size)
+  rebuild.finish(notebook.size) catch _ { return none }
 }
 
 // She records any movements, and then takes back those that weren't refused.

@@ -2,6 +2,7 @@
 part holding
 
 import bytes { Bytes }
+import cli
 import time { Date }
 import ./entries
 import ./inputs { Input }
@@ -183,39 +184,65 @@ pub fn Rebuild.accept(edit self, typed: Typed) -> Progress {
   :entry_applied
 }
 
+// The checks that she has chosen to finish without.
+pub data Waivers {
+  without_notebook: Bool = false,  // trust the backup unchecked, as its last line can't be typed
+  give_up: Bool = false,           // finish, though the spare lines show lines that weren't typed
+}
+
+// They are the options of the `finish` command, and the comments beside them are its help.
+pub Waivers is cli.Cli
+
+// Why a restore can't end at the line that she gave.
+pub type Obstacle =
+  | not_reached  // The storeroom doesn't have that line yet.
+  | backup_goes_on(to: Int)  // It has later lines, and she has typed neither that line nor those.
+  | notebook_goes_on(to: Int)  // It has later lines, and she has typed that line or one of those.
+  | not_typed  // It can end there, but she hasn't shown that the notebook has the same line.
+  | overlooked(LineNumber)  // A spare line covers this line, which she hasn't accounted for.
+
+pub data CannotFinish { obstacles: List<Obstacle> } where obstacles.size > 0
+
 // Only a spare line can show that a last entry is missing, so she has to say where the notebook
-// ends. Returns none unless that's where the rebuilt storeroom ends too. Numbers are used again
+// ends. This fails unless that's where the rebuilt storeroom ends too. Numbers are used again
 // after lines are given up, so she has to have typed that line as well, if she can.
-pub fn Rebuild.finish(
-  self,
-  last_in_notebook: Int,
-  has_notebook: Bool = true,
-  may_give_up: Bool = false,
-) -> Storeroom? {
-  claim (result is not none)
+pub fn Rebuild.finish(self, last_in_notebook: Int, waivers: Waivers = Waivers {}) -> Storeroom {
+  claim succeeds
     == ((last_in_notebook == @storeroom.last_confirmed()
-        or (last_in_notebook == @storeroom.lines.size and not has_notebook))
-      and (last_in_notebook == @last_typed or not has_notebook)
-      and (may_give_up or @last_overlooked() is none))
+        or (last_in_notebook == @storeroom.lines.size and waivers.without_notebook))
+      and (last_in_notebook == @last_typed or waivers.without_notebook)
+      and (waivers.give_up or @last_overlooked() is none))
 
-  claim if result is some(restored) {
-    restored == @storeroom and last_in_notebook <= restored.lines.size
-  }
-
-  // She can always choose to trust all that the backup has.
-  claim if last_in_notebook == @storeroom.lines.size and not has_notebook and may_give_up {
-    result is not none
+  claim if succeeds {
+    result == @storeroom and last_in_notebook <= result.lines.size
   }
 
   // Unless she says so, a restore never ends while her spare lines show a line that she hasn't
   // accounted for.
-  claim if result is not none and not may_give_up {
+  claim if succeeds and not waivers.give_up {
     every number: LineNumber { not @is_overlooked(number) }
   }
 
-  trusts_whole_backup = not has_notebook and last_in_notebook == @storeroom.lines.size
-  if last_in_notebook != @storeroom.last_confirmed() and not trusts_whole_backup { return none }
-  if has_notebook and last_in_notebook != @last_typed { return none }
-  if not may_give_up and @last_overlooked() is not none { return none }
+  obstacles = @obstacles_to_finishing(last_in_notebook, waivers)
+  if not obstacles.is_empty() { fail CannotFinish { obstacles } }
   @storeroom
+}
+
+fn Rebuild.obstacles_to_finishing(self, last: Int, waivers: Waivers) -> List<Obstacle> {
+  (confirmed, end) = (@storeroom.last_confirmed(), @storeroom.lines.size)
+  if last > end { return [:not_reached] }
+  if last != confirmed and last != end {
+    if last <= @last_typed { return [:notebook_goes_on(confirmed)] }
+    return [:backup_goes_on(if last < confirmed { confirmed } else { end })]
+  }
+
+  // The restore can end at that line, so she's told of all that's left to do.
+  var obstacles = List<Obstacle>()
+  is_typed = last == confirmed and last == @last_typed
+  if not is_typed and not waivers.without_notebook { obstacles.push(:not_typed) }
+  if not waivers.give_up and @last_overlooked() is some(number) {
+    obstacles.push(:overlooked(number))
+  }
+
+  obstacles
 }

@@ -76,7 +76,12 @@ test "it only finishes at the end of the last whole entry" {
   notebook = two_days().lines
   (done, end) = each((0, 0), (2, 0), (3, 3), (4, 4))
   last = each(0..6)
-  expect (rebuilt_from(notebook[..done]).finish(last) is not none) == (last == end)
+  rebuild = rebuilt_from(notebook[..done])
+  if last == end {
+    expect rebuild.finish(last) == rebuild.storeroom
+  } else {
+    expect rebuild.finish(last) fails CannotFinish { .. }
+  }
 }
 
 test "a backup's movements aren't kept once they've been canceled out" {
@@ -170,7 +175,7 @@ test "every backup, with the lines that follow it, gives back every quantity" (s
     first = min(rebuild.number_to_ask_for(), notebook.size)  // The last line is always typed.
     for line in notebook[first - 1..] { _ = rebuild.accept(typed(line)) }
 
-    restored = rebuild.finish(notebook.size) else panic("the notebook ends there")
+    restored = rebuild.finish(notebook.size)
     expect is_tally_of(restored, tally)
     expect restored.closing == room.closing and restored.waiting.is_empty()
     expect not restored.needs_entry()
@@ -207,7 +212,7 @@ test "with sets of N, any N neighbouring lines can be lost, whichever backup is 
       }
 
       for spare in room.spares_to_copy() { rebuild.type_text("{spare}") }
-      restored = rebuild.finish(last) else panic("every line is back")
+      restored = rebuild.finish(last)
       expect restored.stock == room.stock and restored.lines == room.lines
     }
   }

@@ -7,7 +7,7 @@ import ./disk
 import ./inputs { Input }
 import ./keyboard
 import ./lines { LineNumber, Typed }
-import ./rebuild { Event, Fault, Rebuild }
+import ./rebuild { CannotFinish, Event, Fault, Obstacle, Rebuild, Waivers }
 import ./slips
 import ./storeroom { Storeroom }
 
@@ -29,11 +29,12 @@ pub fn begin(folder: Path, backup: Path?, up_to: Int?, may_replace: Bool) {
 pub fn next_steps(rebuild: Rebuild) -> Text {
   advice = "Use `replay` to type in the notebook from line {rebuild.number_to_ask_for()}.\n"
     + "When it has no more lines, use `finish` with the number of its last one."
-  if what_spares_show(rebuild) is some(warning) { "{warning}\n{advice}" } else { advice }
+  overlooked = rebuild.last_overlooked() else return advice
+  "{what_spares_show(overlooked)}\n{advice}"
 }
 
-fn what_spares_show(rebuild: Rebuild) -> Text? {
-  "The spare lines show that the notebook goes on to line {try rebuild.last_overlooked()}. "
+fn what_spares_show(overlooked: LineNumber) -> Text {
+  "The spare lines show that the notebook goes on to line {overlooked}. "
     + "Type each line up to there, or mark it lost."
 }
 
@@ -183,13 +184,13 @@ fn how_to_leave_out(number: Int) -> Text {
     + "begin again without it by `restore BACKUP --replace --up-to {number - 1}`."
 }
 
-pub fn finish(folder: Path, last: Int, has_notebook: Bool, may_give_up: Bool) {
+pub fn finish(folder: Path, last: Int, waivers: Waivers) {
   claim before Console.print(_) { disk.finish_rebuild returned _ }
 
   restored = disk.finish_rebuild(folder, rebuild => {
-    rebuild.finish(last, has_notebook, may_give_up) else {
-      why = why_not_finished(rebuild, last, has_notebook, may_give_up)
-      fail error.other(system.unquoted_line(why))
+    rebuild.finish(last, waivers) catch CannotFinish(refusal) {
+      reasons = refusal.obstacles.map(obstacle => explain_obstacle(obstacle, last, rebuild))
+      fail error.other(system.unquoted_line(reasons.join(" ")))
     }
   })
 
@@ -212,42 +213,25 @@ pub fn finish(folder: Path, last: Int, has_notebook: Bool, may_give_up: Bool) {
 }
 
 // Whatever this offers, it names all that she has to do for it.
-fn why_not_finished(rebuild: Rebuild, last: Int, has_notebook: Bool, may_give_up: Bool) -> Text {
-  (reached, end) = (rebuild.storeroom.last_confirmed(), rebuild.storeroom.lines.size)
-  if last > end {
-    return "Line {rebuild.first_unchecked()} is missing. {how_to_give_up(rebuild)}"
-  }
-
-  if last != reached and last != end {
-    if last > rebuild.last_typed {
-      return "The backup goes on to line {if last < reached { reached } else { end }}. "
-        + "Type {line_to_check(last)}"
-    }
-
-    return "The notebook should go on to line {reached}, at least. "
+fn explain_obstacle(obstacle: Obstacle, last: Int, rebuild: Rebuild) -> Text {
+  match obstacle {
+    :not_reached => "Line {rebuild.first_unchecked()} is missing. {how_to_give_up(rebuild)}"
+    :backup_goes_on(to) => "The backup goes on to line {to}. Type {line_to_check(last)}"
+    :notebook_goes_on(to) => "The notebook should go on to line {to}, at least. "
       + "If the backup has lines after {last} that an earlier restore gave up, "
       + "begin again without them by `restore BACKUP --replace --up-to {last}`."
+    :not_typed => "Type {line_to_check(last)} {how_to_trust}"
+    :overlooked(number) => "{what_spares_show(number)} If a label is miscopied, add --give-up."
   }
-
-  var reasons = List<Text>()
-  if has_notebook and last != rebuild.last_typed {
-    reasons.push("Type {line_to_check(last)} {how_to_trust}")
-  }
-
-  if not may_give_up and what_spares_show(rebuild) is some(warning) {
-    reasons.push("{warning} If a label is miscopied, add --give-up.")
-  }
-
-  reasons.join(" ")
 }
 
 // `finish` keeps every line of the storeroom, confirmed or not, so only later ones can be given up.
 fn how_to_give_up(rebuild: Rebuild) -> Text {
   end = rebuild.storeroom.lines.size
-  offer = match what_spares_show(rebuild) {
+  offer = match rebuild.last_overlooked() {
     none => "Use `replay`, or give up all after {end} by `finish {end}`."
-    some(warning) =>
-      "{warning} If a label is miscopied, give up all after {end} by `finish {end} --give-up`."
+    some(overlooked) => "{what_spares_show(overlooked)} "
+      + "If a label is miscopied, give up all after {end} by `finish {end} --give-up`."
   }
 
   if rebuild.last_typed == end { return offer }
