@@ -2,12 +2,13 @@
 import error
 import io
 import system
+import ./advice
 import ./backups
 import ./disk
 import ./inputs { Input }
 import ./keyboard
 import ./lines { LineNumber, Typed }
-import ./rebuild { CannotFinish, Event, Fault, Obstacle, Rebuild, Waivers }
+import ./rebuild { CannotFinish, Event, Fault, Rebuild, Waivers }
 import ./slips
 import ./storeroom { Storeroom }
 
@@ -23,19 +24,7 @@ pub fn begin(folder: Path, backup: Path?, up_to: Int?, may_replace: Bool) {
     Console.print("The {part} has {backups.describe(rebuild.storeroom)}.")
   }
 
-  Console.print(next_steps(rebuild))
-}
-
-pub fn next_steps(rebuild: Rebuild) -> Text {
-  advice = "Use `replay` to type in the notebook from line {rebuild.number_to_ask_for()}.\n"
-    + "When it has no more lines, use `finish` with the number of its last one."
-  overlooked = rebuild.last_overlooked() else return advice
-  "{what_spares_show(overlooked)}\n{advice}"
-}
-
-fn what_spares_show(overlooked: LineNumber) -> Text {
-  "The spare lines show that the notebook goes on to line {overlooked}. "
-    + "Type each line up to there, or mark it lost."
+  Console.print(advice.next_steps(rebuild))
 }
 
 pub fn show_status(rebuild: Rebuild) {
@@ -51,7 +40,7 @@ pub fn show_status(rebuild: Rebuild) {
     }
   }
 
-  Console.print(next_steps(rebuild))
+  Console.print(advice.next_steps(rebuild))
 }
 
 fn listed(numbers: [LineNumber]) -> Text { numbers.map(number => "{number}").join(", ") }
@@ -102,7 +91,7 @@ pub fn replay(folder: Path) {
 
   if put_off is some(why) { keyboard.flag(why) }
   if last_failed is some(number) and not given.has(number) { keyboard.stop_if_piped() }
-  keyboard.say(next_steps(rebuild))
+  keyboard.say(advice.next_steps(rebuild))
 }
 
 // `rebuild` is as the last event left it. Only that one can be a failure or a dropped entry.
@@ -152,12 +141,18 @@ fn explain(fault: Fault, entered: Input, rebuild: Rebuild) -> Text {
       "There is already a different line {line.number}. If it's only a slip, correct the notebook "
         + "and type it in:\n{slips.point_out(line, typed)}\n"
         + "Otherwise the backup is from another notebook, or has a line that was later given up. "
-        + "In that last case, begin again with `restore BACKUP --replace --up-to {line.number - 1}`."
+        + "In that last case, begin again with `{advice.restore_up_to(line.number - 1)}`."
     }
-    :fails_check =>
-      "{entered.title()} fails its check, and no single slip explains it. Compare every "
-        + "character, and make sure that it's the right line of the right notebook."
-        + how_to_check_backup(rebuild)
+    :fails_check => {
+      complaint =
+        "{entered.title()} fails its check, and no single slip explains it. Compare every "
+          + "character, and make sure that it's the right line of the right notebook."
+
+      // Every new line fails its check if the backup has lines that aren't the notebook's.
+      last = rebuild.storeroom.lines.size
+      if rebuild.last_typed == last { return complaint }
+      "{complaint}\n{advice.how_to_check_backup(last, :after_failed_check)}"
+    }
     :unreadable => "{entered.title()} can't be held with a character that can't be read."
     :wrong_size => "{entered.title()} can't be held: it has too many characters, or too few."
   }
@@ -171,25 +166,12 @@ fn likely_slip(typed: Typed, rebuild: Rebuild) -> slips.Guess? {
     else if is_repeat { slips.guess(typed, typed.number, chain) } else { none }
 }
 
-// Every new line fails its check if the backup has lines that aren't the notebook's.
-fn how_to_check_backup(rebuild: Rebuild) -> Text {
-  last = rebuild.storeroom.lines.size
-  if rebuild.last_typed == last { return "" }
-  "\nIf it is, type line {last}, to check the backup against it. {how_to_leave_out(last)}"
-}
-
-// She may be unable to type the line, and then nothing shows whether the backup's is the right one.
-fn how_to_leave_out(number: Int) -> Text {
-  "If an earlier restore may have given that line up, or a spare line can rebuild it, "
-    + "begin again without it by `restore BACKUP --replace --up-to {number - 1}`."
-}
-
 pub fn finish(folder: Path, last: Int, waivers: Waivers) {
   claim before Console.print(_) { disk.finish_rebuild returned _ }
 
   restored = disk.finish_rebuild(folder, rebuild => {
     rebuild.finish(last, waivers) catch CannotFinish(refusal) {
-      reasons = refusal.obstacles.map(obstacle => explain_obstacle(obstacle, last, rebuild))
+      reasons = refusal.obstacles.map(obstacle => advice.how_to_get_past(obstacle, last, rebuild))
       fail error.other(system.unquoted_line(reasons.join(" ")))
     }
   })
@@ -211,35 +193,3 @@ pub fn finish(folder: Path, last: Int, waivers: Waivers) {
   Console.print("If the notebook has any lines after {restored.lines.size}, cross them out.")
   Console.print("Cross out any spare line that covers them, too.")
 }
-
-// Whatever this offers, it names all that she has to do for it.
-fn explain_obstacle(obstacle: Obstacle, last: Int, rebuild: Rebuild) -> Text {
-  match obstacle {
-    :not_reached => "Line {rebuild.first_unchecked()} is missing. {how_to_give_up(rebuild)}"
-    :backup_goes_on(to) => "The backup goes on to line {to}. Type {line_to_check(last)}"
-    :notebook_goes_on(to) => "The notebook should go on to line {to}, at least. "
-      + "If the backup has lines after {last} that an earlier restore gave up, "
-      + "begin again without them by `restore BACKUP --replace --up-to {last}`."
-    :not_typed => "Type {line_to_check(last)} {how_to_trust}"
-    :overlooked(number) => "{what_spares_show(number)} If a label is miscopied, add --give-up."
-  }
-}
-
-// `finish` keeps every line of the storeroom, confirmed or not, so only later ones can be given up.
-fn how_to_give_up(rebuild: Rebuild) -> Text {
-  end = rebuild.storeroom.lines.size
-  offer = match rebuild.last_overlooked() {
-    none => "Use `replay`, or give up all after {end} by `finish {end}`."
-    some(overlooked) => "{what_spares_show(overlooked)} "
-      + "If a label is miscopied, give up all after {end} by `finish {end} --give-up`."
-  }
-
-  if rebuild.last_typed == end { return offer }
-  "{offer} Before that, type {line_to_check(end)} {how_to_trust}"
-}
-
-fn line_to_check(number: Int) -> Text {
-  "line {number} into `replay`, to check the backup against it. {how_to_leave_out(number)}"
-}
-
-const how_to_trust = "If it's lost, add --without-notebook, which trusts the backup unchecked."
