@@ -12,6 +12,7 @@ import ./recording
 import ./restoring
 import ./spares { Step }
 import ./stock { Amount, Quantity }
+import ./replaying
 
 // Files are only ever written whole and synced, and none is removed. A rename never replaces one,
 // and is only for setting a working file aside.
@@ -91,7 +92,7 @@ fn run(options: Options) {
     :backup(dir) => backups.make(folder, dir.path())
     :check(backup) => backups.check(backup.path())
     :restore(backup, how) => restoring.begin(folder, backup?.path(), how.up_to, how.replace)
-    :replay => restoring.replay(folder)
+    :replay => replaying.replay(folder)
     :finish(last_line, waivers) => restoring.finish(folder, last_line, waivers)
   }
 }
