@@ -4,6 +4,7 @@ import io
 import system
 import ./calendar
 import ./disk
+import ./inputs { Unlabelled }
 import ./keyboard
 import ./lines { Typed }
 import ./slips
@@ -49,7 +50,12 @@ pub fn confirm(folder: Path) {
     keyboard.say("Type each line from the notebook, with its number. An empty line stops.")
   }
 
-  while keyboard.next_line(edit input, first_waiting(storeroom)) is some(entered) {
+  while keyboard.next_line(edit input, first_waiting(storeroom)) is some(text) {
+    entered = inputs.parse(text) catch Unlabelled(mistake) {
+      flag(mistake.advice)
+      continue
+    }
+
     storeroom = disk.change(folder, (edit room) => match entered {
       :ordinary(typed) | :lost(typed) => room.confirm(typed) catch Mismatch(mismatch) {
         fail Miscopied { advice: explain(mismatch, typed) }
@@ -58,7 +64,7 @@ pub fn confirm(folder: Path) {
         fail Miscopied { advice: explain_spare(mismatch, typed) }
       }
     }) catch Miscopied(mistake) {
-      keyboard.flag(mistake.advice)
+      flag(mistake.advice)
       continue
     }
 
@@ -73,6 +79,12 @@ pub fn confirm(folder: Path) {
   }
 
   keyboard.say("Every line is confirmed.")
+}
+
+// A person can try the line again, but any mistake stops piped lines.
+fn flag(mistake: Str) {
+  keyboard.say(mistake)
+  if not keyboard.is_person() { fail keyboard.stopped() }
 }
 
 // Its number, or its label if only spare lines wait.

@@ -1,15 +1,14 @@
-// Reads notebook lines from standard input. A person at a terminal is prompted, and can try a line
-// again. Piped lines can't be corrected, so they stop at the first mistake.
+// Reads notebook lines from standard input, and writes the answers to them. A person at a terminal
+// is prompted for each line. The commands decide which mistakes stop piped lines.
 import error
 import io
 import unix { Terminal }
-import ./inputs { Input, Unlabelled }
 
 pub fn is_person() -> Bool { Terminal.is_terminal(:input) }
 
 // Returns none at the end of the input, or when a person enters an empty line. A person isn't
 // asked unless a line is `expected`.
-pub fn next_line(edit input: io.Reader, expected: Str?) -> Input? {
+pub fn next_line(edit input: io.Reader, expected: Str? = none) -> Text? {
   loop {
     if is_person() { io.write_stdout("(line {try expected}) ") }
     entered = input.read_line() else {
@@ -18,30 +17,17 @@ pub fn next_line(edit input: io.Reader, expected: Str?) -> Input? {
     }
 
     text = entered.utf8_lossy()
-    if text.is_blank() {
-      if is_person() { return none }
-      continue
-    }
-
-    return inputs.parse(text) catch Unlabelled(mistake) {
-      flag(mistake.advice)
-      continue
-    }
+    if not text.is_blank() { return text }
+    if is_person() { return none }
   }
 }
 
 // Output is written at once, so that it isn't lost if the run is interrupted.
 pub fn say(message: Str) { io.write_stdout("{message}\n") }
 
-pub fn flag(mistake: Str) {
-  say(mistake)
-  stop_if_piped()
-}
-
-pub fn stop_if_piped() {
-  if not is_person() {
-    fail error.other("Stopped at that line. `status` shows how far it got.")
-  }
+// What a command fails with when it stops its piped lines.
+pub fn stopped() -> error.Error {
+  error.other("Stopped at that line. `status` shows how far it got.")
 }
 
 pub fn clear_screen() {

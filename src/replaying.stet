@@ -2,7 +2,7 @@
 import io
 import ./advice
 import ./disk
-import ./inputs { Input }
+import ./inputs { Input, Unlabelled }
 import ./keyboard
 import ./lines { LineNumber, Typed }
 import ./rebuild { Event, Fault, Rebuild }
@@ -12,49 +12,90 @@ import ./slips
 pub fn replay(folder: Path) {
   claim before announce(_, _) { last disk.change_rebuild returned _ }
 
-  var rebuild = disk.load_rebuild(folder), input = io.stdin()
-  if keyboard.is_person() {
-    keyboard.say(
-      "Type each line with its number, and ? where you can't read it. An empty line stops.\n"
-        + "If a line is gone, type its number and `lost`. Spare lines may come at any time."
-    )
+  before = disk.load_rebuild(folder)
+  after = if keyboard.is_person() {
+    ask_for_lines(folder, before)
+  } else {
+    read_piped_lines(folder) else before
   }
 
-  // Marking one of the backup's lines as lost changes nothing, but she can't be kept at its prompt.
-  var past_torn = 1
+  keyboard.say(advice.next_steps(after))
+}
 
-  // Piped lines may have a correction further on, for a line that can't be rebuilt or for a slip
-  // that an earlier run held. So those only stop them once they end.
-  var put_off: Text? = none, last_failed: LineNumber? = none, given = Set<LineNumber>()
-  while keyboard.next_line(edit input, "{max(rebuild.number_to_ask_for(), past_torn)}")
-      is some(entered) {
-    var events = List<Event>()
-    rebuild = disk.change_rebuild(
-      folder,
-      (edit saved) => events = saved.replay(entered),
-    ) catch Fault(fault) {
-      keyboard.flag(explain(fault, entered, disk.load_rebuild(folder)))
-      continue
+// A person can try a line again, so no mistake stops her. Returns the restore as she leaves it.
+fn ask_for_lines(folder: Path, take before: Rebuild) -> Rebuild {
+  keyboard.say(
+    "Type each line with its number, and ? where you can't read it. An empty line stops.\n"
+      + "If a line is gone, type its number and `lost`. Spare lines may come at any time."
+  )
+
+  var rebuild = before, input = io.stdin(), lowest_prompt = 1
+  while keyboard.next_line(edit input, "{max(rebuild.number_to_ask_for(), lowest_prompt)}")
+      is some(text) {
+    taken = take_line(folder, text) else continue
+    rebuild = take taken.rebuild
+    if why_not_rebuilt(rebuild) is some(why) { keyboard.say(why) }
+
+    // Marking a backup's line as lost changes nothing, but she can't be kept at its prompt.
+    if taken.entered is :lost(typed) and typed.number <= rebuild.storeroom.lines.size {
+      lowest_prompt = max(lowest_prompt, typed.number + 1)
     }
-
-    for event in events { announce(event, rebuild) }
-    if entered is :lost(typed) and typed.number <= rebuild.storeroom.lines.size {
-      past_torn = max(past_torn, typed.number + 1)
-    }
-
-    if entered is :ordinary(typed) | :lost(typed) { given.add(typed.number) }
-    if events.last() is some(:failed(_, held)) {
-      if given.has(held.number) { keyboard.stop_if_piped() }
-      last_failed = held.number
-    }
-
-    put_off = why_not_rebuilt(rebuild)
-    if keyboard.is_person() and put_off.take() is some(why) { keyboard.say(why) }
   }
 
-  if put_off is some(why) { keyboard.flag(why) }
-  if last_failed is some(number) and not given.has(number) { keyboard.stop_if_piped() }
-  keyboard.say(advice.next_steps(rebuild))
+  rebuild
+}
+
+// This alone decides when piped lines stop. A mistake in them does so at once. But they may have a
+// correction further on for a slip that an earlier run held, or for a line that can't be rebuilt,
+// so those wait until the end. Returns the restore as they leave it, or none if there are no lines.
+fn read_piped_lines(folder: Path) -> Rebuild? {
+  var latest: Rebuild? = none, input = io.stdin()
+  var given = Set<LineNumber>(), earlier_slip: LineNumber? = none
+  while keyboard.next_line(edit input) is some(text) {
+    taken = take_line(folder, text) else fail keyboard.stopped()
+    if taken.entered is :ordinary(typed) | :lost(typed) { given.add(typed.number) }
+    match taken.last_event {
+      :checked(_, :entry_dropped, _) => fail keyboard.stopped()
+      :failed(_, held) if given.has(held.number) => fail keyboard.stopped()
+      :failed(_, held) => earlier_slip = held.number
+      else => {}
+    }
+
+    latest = take taken.rebuild
+  }
+
+  rebuild = try latest
+  if why_not_rebuilt(rebuild) is some(why) {
+    keyboard.say(why)
+    fail keyboard.stopped()
+  }
+
+  if earlier_slip is some(number) and not given.has(number) { fail keyboard.stopped() }
+  rebuild
+}
+
+// A line that the restore took, the last thing that came of it, and the restore as it was saved.
+type Taken { entered: Input, last_event: Event, rebuild: Rebuild }
+
+// Gives one line to the restore, and answers it. Returns none if it's refused.
+fn take_line(folder: Path, text: Str) -> Taken? {
+  entered = inputs.parse(text) catch Unlabelled(mistake) {
+    keyboard.say(mistake.advice)
+    return none
+  }
+
+  var events = List<Event>()
+  rebuild = disk.change_rebuild(
+    folder,
+    (edit saved) => events = saved.replay(entered),
+  ) catch Fault(fault) {
+    keyboard.say(explain(fault, entered, disk.load_rebuild(folder)))
+    return none
+  }
+
+  for event in events { announce(event, rebuild) }
+  last_event = events.pop() else panic("a line that's taken has an event of its own")
+  Taken { entered, last_event, rebuild }
 }
 
 // `rebuild` is as the last event left it. Only that one can be a failure or a dropped entry.
@@ -66,7 +107,7 @@ fn announce(event: Event, rebuild: Rebuild) {
       keyboard.say("Line {number} is right. Its entry goes on.")
     :checked(number, :entry_applied, date) =>
       keyboard.say("Line {number} is right. The stock is back to the closing on {date}.")
-    :checked(number, :entry_dropped, _) => keyboard.flag(
+    :checked(number, :entry_dropped, _) => keyboard.say(
       "Line {number} doesn't agree with the rest of its entry, so none of that is counted. "
         + "Type it again from line {rebuild.next_number()}."
     )
