@@ -4,7 +4,7 @@ import ./lines { LineNumber }
 import ./rebuild { Obstacle, Rebuild }
 
 pub fn next_steps(rebuild: Rebuild) -> Text {
-  steps = "Use `replay` to type in the notebook from line {rebuild.number_to_ask_for()}.\n"
+  steps = "Use `replay` to type in the notebook from line {rebuild.next_to_ask_for()}.\n"
     + "When it has no more lines, use `finish` with the number of its last one."
   overlooked = rebuild.last_overlooked() else return steps
   "{what_spares_show(overlooked)}\n{steps}"
@@ -18,7 +18,8 @@ fn what_spares_show(overlooked: LineNumber) -> Text {
 // Says what keeps the restore from ending at line `last`, and how to get past that.
 pub fn how_to_get_past(obstacle: Obstacle, last: Int, rebuild: Rebuild) -> Text {
   match obstacle {
-    :not_reached => "Line {rebuild.first_unchecked()} is missing. {how_to_give_up(rebuild)}"
+    :not_reached =>
+      "Line {rebuild.next_to_confirm_or_accept()} is missing. {how_to_give_up(rebuild)}"
     :backup_goes_on(to) =>
       "The backup goes on to line {to}. {how_to_check_backup(last, :to_finish)}"
     :notebook_goes_on(to) => "The notebook should go on to line {to}, at least. "

@@ -88,7 +88,7 @@ pub fn Rebuild.enter(edit self, input: Input) -> Event {
 
   match input {
     :ordinary(typed) => {
-      if typed.number <= @next_number() { return @check(typed) }
+      if typed.number <= @next_to_accept() { return @check(typed) }
       if @would_skip(typed.number) { fail Fault.skips_ahead }
       line = typed.line() else fail Fault.unreadable
       if not line.has_possible_size() { fail Fault.wrong_size }
@@ -96,7 +96,7 @@ pub fn Rebuild.enter(edit self, input: Input) -> Event {
       :held(input)
     }
     :lost(typed) => {
-      if typed.number < @next_number() {
+      if typed.number < @next_to_accept() {
         return :checked(typed.number, :already_known, @storeroom.closing.date)
       }
 
@@ -112,16 +112,6 @@ pub fn Rebuild.enter(edit self, input: Input) -> Event {
       :held(input)
     }
   }
-}
-
-// The first line that isn't accepted, held or lost.
-pub fn Rebuild.first_missing(self) -> LineNumber {
-  claim result >= @next_number() and not @ahead.has(result)
-  claim every number in @next_number()..result { @ahead.has(number) }
-
-  var number = @next_number()
-  while @ahead.has(number) { number += 1 }
-  number
 }
 
 // A spare line that she has typed covers this line, but it isn't accepted, held or marked lost.
@@ -143,11 +133,11 @@ pub fn Rebuild.last_overlooked(self) -> LineNumber? {
 // A mistyped label could cover more lines than can be listed, so this works back from its last.
 fn Rebuild.last_overlooked_in(self, label: Label) -> LineNumber? {
   claim if result is some(last) {
-    label.covers(last) and last >= @next_number() and not @ahead.has(last)
+    label.covers(last) and last >= @next_to_accept() and not @ahead.has(last)
   }
 
   claim every number: LineNumber {
-    if label.covers(number) and number >= @next_number() and not @ahead.has(number) {
+    if label.covers(number) and number >= @next_to_accept() and not @ahead.has(number) {
       result is some(last) and number <= last
     }
   }
@@ -162,11 +152,11 @@ fn Rebuild.last_overlooked_in(self, label: Label) -> LineNumber? {
     last -= label.step
   }
 
-  if last >= @next_number() { last } else { none }
+  if last >= @next_to_accept() { last } else { none }
 }
 
 fn Rebuild.would_skip(self, number: LineNumber) -> Bool {
-  number > @first_missing() and not @ahead.has(number)
+  number > @next_to_account_for() and not @ahead.has(number)
 }
 
 fn Rebuild.check(edit self, typed: Typed) -> Event {
@@ -177,12 +167,12 @@ fn Rebuild.check(edit self, typed: Typed) -> Event {
 // The next line, if she doesn't have to type it.
 pub fn Rebuild.next_in_turn(self) -> Line? {
   claim if result is some(line) {
-    line.number == @next_number()
+    line.number == @next_to_accept()
       and (@ahead.get(line.number) == :held(line.symbols)
         or (@is_lost(line.number) and line.passes(@storeroom.closing.chain)))
   }
 
-  number = @next_number()
+  number = @next_to_accept()
   if not @is_lost(number) { return @line_in_hand(number) }
 
   // Sets can overlap, so one spare line may do what another can't.
@@ -196,7 +186,7 @@ pub fn Rebuild.next_in_turn(self) -> Line? {
 
 // The spare lines that cover the next line, if it's lost, and have all their other lines.
 pub fn Rebuild.usable_spares(self) -> List<Spare> {
-  lost = @next_number()
+  lost = @next_to_accept()
   if not @is_lost(lost) { return [] }
 
   // A mistyped label could cover more lines than can be listed, so its last is looked at first.
@@ -214,7 +204,7 @@ fn Rebuild.lines_in_hand(self, label: Label) -> List<Line> {
 // Returns that line if it's accepted or held.
 fn Rebuild.line_in_hand(self, number: LineNumber) -> Line? {
   if number <= @storeroom.lines.size { return @storeroom.lines[number - 1] }
-  if number < @next_number() { return @unfinished[number - @storeroom.lines.size - 1] }
+  if number < @next_to_accept() { return @unfinished[number - @storeroom.lines.size - 1] }
   :held(symbols) = try @ahead.get(number) else return none
   Line { number, symbols }
 }

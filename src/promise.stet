@@ -34,10 +34,10 @@ pub fn restore(backup: Storeroom, lost: Storeroom, first_tries: [Input]) -> Stor
     type_in(edit rebuild, input, backup, lost)
   }
 
-  for number in rebuild.first_unchecked()..lost.lines.size + 1 {
+  for number in rebuild.next_to_confirm_or_accept()..lost.lines.size + 1 {
     invariant is_under_way(rebuild, backup, lost)
     invariant may_give_up or has_labels_within(rebuild, lost)
-    invariant number <= rebuild.next_number()
+    invariant number <= rebuild.next_to_accept()
 
     type_in(edit rebuild, :ordinary(lost.lines[number - 1].as_typed()), backup, lost)
   }
@@ -133,12 +133,12 @@ fn type_in(edit rebuild: Rebuild, input: Input, backup: Storeroom, lost: Storero
     has_labels_within(rebuild, lost)
   }
 
-  claim rebuild.next_number() >= (old rebuild).next_number()
+  claim rebuild.next_to_accept() >= (old rebuild).next_to_accept()
   claim if input is :ordinary(typed)
-      and typed.number <= (old rebuild).next_number()
+      and typed.number <= (old rebuild).next_to_accept()
       and typed.line() is some(line)
       and lost.lines.has(line) {
-    typed.number < rebuild.next_number()
+    typed.number < rebuild.next_to_accept()
       and not rebuild.storeroom.waiting.has(typed.number)
       and (typed.number > rebuild.storeroom.lines.size or typed.number <= rebuild.last_typed)
   }
@@ -153,7 +153,7 @@ fn type_in(edit rebuild: Rebuild, input: Input, backup: Storeroom, lost: Storero
 }
 
 spec fn has_gone_on(rebuild: Rebuild, before: Rebuild) -> Bool {
-  rebuild.next_number() >= before.next_number()
+  rebuild.next_to_accept() >= before.next_to_accept()
     and identical(rebuild.spares, before.spares)
     and rebuild.last_typed >= before.last_typed
     and (rebuild.storeroom.lines.size == before.storeroom.lines.size
@@ -162,7 +162,7 @@ spec fn has_gone_on(rebuild: Rebuild, before: Rebuild) -> Bool {
 }
 
 fn take_turn(edit rebuild: Rebuild, line: Line, backup: Storeroom, lost: Storeroom) {
-  proved require is_under_way(rebuild, backup, lost) and line.number == rebuild.next_number()
+  proved require is_under_way(rebuild, backup, lost) and line.number == rebuild.next_to_accept()
   proved require not escapes_check(line.as_typed(), rebuild, lost)
   claim is_under_way(rebuild, backup, lost) and has_gone_on(rebuild, old rebuild)
 

@@ -38,44 +38,56 @@ pub fn Rebuild.new(take backup: Storeroom) -> Rebuild {
   Rebuild { storeroom: backup, unfinished: [] }
 }
 
-pub fn Rebuild.next_number(self) -> LineNumber { @storeroom.lines.size + @unfinished.size + 1 }
-
 // The backup's lines, and those that have been accepted since.
 pub spec fn Rebuild.known_lines(self) -> [Line] { @storeroom.lines + @unfinished }
 
-// A backup may have lines that she hadn't confirmed yet. If they're in the notebook, they come
-// first.
-pub fn Rebuild.first_unchecked(self) -> LineNumber {
-  // She's never asked to skip a line, or to repeat one that she has already typed.
-  claim result == @next_number() or @storeroom.waiting.has(result)
-  claim if @storeroom.waiting.is_empty() { result == @next_number() }
+// The line whose turn it is. It's the only new one that can be checked, or change the stock.
+pub fn Rebuild.next_to_accept(self) -> LineNumber { @storeroom.lines.size + @unfinished.size + 1 }
 
-  is_past_backup = not @unfinished.is_empty() or not @ahead.is_empty()
-  if is_past_backup { @next_number() } else { @storeroom.last_confirmed() + 1 }
+// The first line that isn't accepted, held or lost. She would skip it by going on to a new one.
+pub fn Rebuild.next_to_account_for(self) -> LineNumber {
+  claim result >= @next_to_accept() and not @ahead.has(result)
+  claim every number in @next_to_accept()..result { @ahead.has(number) }
+
+  var number = @next_to_accept()
+  while @ahead.has(number) { number += 1 }
+  number
 }
 
-pub fn Rebuild.number_to_ask_for(self) -> LineNumber {
-  // She's never asked to skip a line, or for one that's accepted, held or lost.
-  claim result == @first_missing() or @storeroom.waiting.has(result)
-  claim if @storeroom.waiting.is_empty() { result == @first_missing() }
+// The first line that the restore still lacks from the notebook, even if it's held or lost. If the
+// backup ends in lines that she hadn't confirmed, those come first, until she goes past them.
+pub fn Rebuild.next_to_confirm_or_accept(self) -> LineNumber {
+  // She's never asked to skip a line, or to repeat one that she has already typed.
+  claim result == @next_to_accept() or @storeroom.waiting.has(result)
+  claim if @storeroom.waiting.is_empty() { result == @next_to_accept() }
 
-  if @ahead.is_empty() { @first_unchecked() } else { @first_missing() }
+  is_past_backup = not @unfinished.is_empty() or not @ahead.is_empty()
+  if is_past_backup { @next_to_accept() } else { @storeroom.last_confirmed() + 1 }
+}
+
+// The line that she's told to type: the next to confirm or accept, passing over any held or lost.
+pub fn Rebuild.next_to_ask_for(self) -> LineNumber {
+  // She's never asked to skip a line, or for one that's accepted, held or lost.
+  claim result == @next_to_account_for() or @storeroom.waiting.has(result)
+  claim if @storeroom.waiting.is_empty() { result == @next_to_account_for() }
+
+  if @ahead.is_empty() { @next_to_confirm_or_accept() } else { @next_to_account_for() }
 }
 
 pub fn Rebuild.accept(edit self, typed: Typed) -> Progress {
   // A line that comes after a missing one is flagged, and a line that's flagged changes nothing.
-  claim if typed.number > (old self).next_number() { fails }
+  claim if typed.number > (old self).next_to_accept() { fails }
   claim if fails { identical(self, old self) }
 
   // The next line is accepted if it passes its check, and is flagged if it doesn't.
-  claim if typed.number == (old self).next_number() {
+  claim if typed.number == (old self).next_to_accept() {
     succeeds == (typed.line() is some(line) and line.passes(old @storeroom.closing.chain))
   }
 
   // Only the next line can change the stock, so a repeated one can't. It has to complete an entry,
   // and the stock is then just what that entry says.
   claim if succeeds and result is :entry_applied {
-    typed.number == (old self).next_number()
+    typed.number == (old self).next_to_accept()
       and typed.line() is some(line)
       and (old @storeroom.closing).read_entry(old @unfinished + [line]) is some(closing)
       and @storeroom.stock == closing.stock
@@ -95,7 +107,7 @@ pub fn Rebuild.accept(edit self, typed: Typed) -> Progress {
 
   // An entry is read once it has all its lines. It's applied if it's sound, and dropped if it
   // isn't.
-  claim if succeeds and typed.number == (old self).next_number() and typed.line() is some(line) {
+  claim if succeeds and typed.number == (old self).next_to_accept() and typed.line() is some(line) {
     entry = old @unfinished + [line]
     if entries.line_count(entry[0]) is some(count) and entry.size < count {
       result is :entry_goes_on and @storeroom == old @storeroom
@@ -153,7 +165,7 @@ pub fn Rebuild.accept(edit self, typed: Typed) -> Progress {
   claim (succeeds and result is :already_known)
     == (typed.line() is some(line) and (old self).known_lines().has(line))
 
-  if typed.number > @next_number() { fail Fault.skips_ahead }
+  if typed.number > @next_to_accept() { fail Fault.skips_ahead }
   if typed.number <= @storeroom.lines.size {
     @storeroom.confirm(typed) catch Mismatch(mismatch) {
       :differs_from(line) = mismatch else panic("the storeroom has that line")
@@ -166,7 +178,7 @@ pub fn Rebuild.accept(edit self, typed: Typed) -> Progress {
 
   line = typed.line() else fail Fault.fails_check
   if not line.passes(@storeroom.closing.chain) { fail Fault.fails_check }
-  if line.number < @next_number() {
+  if line.number < @next_to_accept() {
     if @unfinished.has(line) { return :already_known }
     @unfinished.clear()
     return :entry_dropped

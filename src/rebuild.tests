@@ -172,7 +172,7 @@ test "every backup, with the lines that follow it, gives back every quantity" (s
   notebook.extend(room.lines_to_copy())
   for backup in backups {
     var rebuild = Rebuild(backup)
-    first = min(rebuild.number_to_ask_for(), notebook.size)  // The last line is always typed.
+    first = min(rebuild.next_to_ask_for(), notebook.size)  // The last line is always typed.
     for line in notebook[first - 1..] { _ = rebuild.accept(typed(line)) }
 
     restored = rebuild.finish(notebook.size)

@@ -30,7 +30,7 @@ fn ask_for_lines(folder: Path, take before: Rebuild) -> Rebuild {
   )
 
   var rebuild = before, input = io.stdin(), lowest_prompt = 1
-  while keyboard.next_line(edit input, "{max(rebuild.number_to_ask_for(), lowest_prompt)}")
+  while keyboard.next_line(edit input, "{max(rebuild.next_to_ask_for(), lowest_prompt)}")
       is some(text) {
     taken = take_line(folder, text) else continue
     rebuild = take taken.rebuild
@@ -109,7 +109,7 @@ fn announce(event: Event, rebuild: Rebuild) {
       keyboard.say("Line {number} is right. The stock is back to the closing on {date}.")
     :checked(number, :entry_dropped, _) => keyboard.say(
       "Line {number} doesn't agree with the rest of its entry, so none of that is counted. "
-        + "Type it again from line {rebuild.next_number()}."
+        + "Type it again from line {rebuild.next_to_accept()}."
     )
     :marked_lost(number) => keyboard.say("Line {number} is lost.")
     :held(entered) => keyboard.say("{entered.title()} is held.")
@@ -121,7 +121,7 @@ fn announce(event: Event, rebuild: Rebuild) {
 
 // Any spare line that's still usable has been tried, and gave a line that fails its check.
 fn why_not_rebuilt(rebuild: Rebuild) -> Text? {
-  lost = rebuild.next_number()
+  lost = rebuild.next_to_accept()
   complaints = rebuild.usable_spares().map(spare => {
     held = spare.label.numbers().filter(number => number > lost).map(number => "{number}, ")
     "Line {lost} can't be rebuilt. Check these: {held.join("")}{spare.label}"
@@ -139,7 +139,7 @@ fn explain(fault: Fault, entered: Input, rebuild: Rebuild) -> Text {
 
   match fault {
     :skips_ahead =>
-      "Line {rebuild.first_missing()} is missing: that was {entered.title().lower_ascii()}."
+      "Line {rebuild.next_to_account_for()} is missing: that was {entered.title().lower_ascii()}."
     :differs_from(line) => {
       :ordinary(typed) = entered else panic("only an ordinary line is compared")
       "There is already a different line {line.number}. If it's only a slip, correct the notebook "
@@ -166,6 +166,6 @@ fn likely_slip(typed: Typed, rebuild: Rebuild) -> slips.Guess? {
   // She may mean the next line, or be repeating one of its entry.
   chain = rebuild.storeroom.closing.chain
   is_repeat = rebuild.unfinished.any(line => line.number == typed.number)
-  slips.guess(typed, rebuild.next_number(), chain)
+  slips.guess(typed, rebuild.next_to_accept(), chain)
     else if is_repeat { slips.guess(typed, typed.number, chain) } else { none }
 }
