@@ -105,8 +105,7 @@ pub fn Rebuild.enter(edit self, input: Input) -> Event {
       :marked_lost(typed.number)
     }
     :spare(typed) => {
-      readable = typed.marks.filter_map(mark => mark)
-      if readable.size != typed.marks.size { fail Fault.unreadable }
+      readable = lines.symbols_of(typed.marks) else fail Fault.unreadable
       if readable.size != spare_size { fail Fault.wrong_size }
       @spares[typed.label] = Spare { label: typed.label, symbols: readable }
       :held(input)

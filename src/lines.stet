@@ -116,20 +116,19 @@ pub fn Line.content(self) -> [Symbol] {
   @symbols[..@symbols.size - check_size]
 }
 
-pub fn in_groups(characters: [Char]) -> Text {
-  var text = ""
-  for position, character in characters {
+// How a line of either kind is written in the notebook, after its number or its label.
+pub fn written(heading: Str, line_symbols: [Symbol]) -> Text {
+  var text = "{heading}: "
+  for position, symbol in line_symbols {
     if position > 0 and position % group_size == 0 { text.push(' ') }
-    text.push_char(character)
+    text.push_char(symbols.to_char(symbol))
   }
 
   text
 }
 
 pub Line is Shown {
-  fn text(self) -> Text {
-    "{@number}: {in_groups(@symbols.map(symbol => symbols.to_char(symbol)))}"
-  }
+  fn text(self) -> Text { written("{@number}", @symbols) }
 }
 
 const separators = ascii_set(" \t:.,-")
@@ -151,10 +150,12 @@ fn parse_number(label: Str) -> LineNumber? {
 }
 
 // Returns none if any character couldn't be read.
-pub fn Typed.line(self) -> Line? {
-  readable = @marks.filter_map(mark => mark)
-  if readable.size == @marks.size { Line { number: @number, symbols: readable } } else { none }
+pub fn symbols_of(marks: [Symbol?]) -> List<Symbol>? {
+  readable = marks.filter_map(mark => mark)
+  if readable.size == marks.size { readable } else { none }
 }
+
+pub fn Typed.line(self) -> Line? { Line { number: @number, symbols: try symbols_of(@marks) } }
 
 pub fn Line.as_typed(self) -> Typed {
   claim result.number == @number and result.line() == self

@@ -63,9 +63,7 @@ pub data Spare { label: Label, symbols: List<Symbol> } where symbols.size == spa
 pub Spare is Bytes
 
 pub Spare is Shown {
-  fn text(self) -> Text {
-    "{@label}: {lines.in_groups(@symbols.map(symbol => symbols.to_char(symbol)))}"
-  }
+  fn text(self) -> Text { lines.written("{@label}", @symbols) }
 }
 
 // A short line is padded with 0.
