@@ -4,12 +4,11 @@ import io
 import system
 import ./calendar
 import ./disk
-import ./inputs { Unlabelled }
+import ./inputs { Heading, Input, Unlabelled }
 import ./keyboard
-import ./lines { Typed }
 import ./slips
-import ./spares { Step, TypedSpare }
-import ./storeroom { Mismatch, SpareMismatch, Storeroom }
+import ./spares { Step }
+import ./storeroom { Mismatch, Storeroom }
 
 pub fn close(folder: Path) {
   claim before Console.print(_) { disk.change returned _ }
@@ -50,21 +49,17 @@ pub fn confirm(folder: Path) {
     keyboard.say("Type each line from the notebook, with its number. An empty line stops.")
   }
 
-  while keyboard.next_line(edit input, first_waiting(storeroom)) is some(text) {
+  while keyboard.next_line(edit input, first_waiting(storeroom)?.text()) is some(text) {
     entered = inputs.parse(text) catch Unlabelled(mistake) {
       flag(mistake.advice)
       continue
     }
 
     storeroom = disk.change(folder, (edit room) => match entered {
-      :ordinary(typed) | :lost(typed) => room.confirm(typed) catch Mismatch(mismatch) {
-        fail Miscopied { advice: explain(mismatch, typed) }
-      }
-      :spare(typed) => room.confirm_spare(typed) catch SpareMismatch(mismatch) {
-        fail Miscopied { advice: explain_spare(mismatch, typed) }
-      }
-    }) catch Miscopied(mistake) {
-      flag(mistake.advice)
+      :ordinary(typed) | :lost(typed) => room.confirm(typed)
+      :spare(typed) => room.confirm_spare(typed)
+    }) catch Mismatch(mismatch) {
+      flag(explain(mismatch, entered))
       continue
     }
 
@@ -72,9 +67,7 @@ pub fn confirm(folder: Path) {
   }
 
   if first_waiting(storeroom) is some(first) {
-    title = system.unquoted_line(
-      if storeroom.waiting.is_empty() { "Spare line {first}" } else { "Line {first}" }
-    )
+    title = system.unquoted_line(first.title())
     fail error.other("{title} isn't confirmed, so it stays in the next entry. See `close`.")
   }
 
@@ -87,27 +80,21 @@ fn flag(mistake: Str) {
   if not keyboard.is_person() { fail keyboard.stopped() }
 }
 
-// Its number, or its label if only spare lines wait.
-fn first_waiting(storeroom: Storeroom) -> Text? {
-  storeroom.waiting.first().map(number => "{number}")
-    else storeroom.waiting_spares.first().map(label => "{label}")
+// Spare lines wait after the ordinary ones.
+fn first_waiting(storeroom: Storeroom) -> Heading? {
+  if storeroom.waiting.first() is some(number) { return :number(number) }
+  :label(try storeroom.waiting_spares.first())
 }
 
-type Miscopied { advice: Text }
-
-fn explain(mismatch: Mismatch, typed: Typed) -> Text {
+fn explain(mismatch: Mismatch, entered: Input) -> Text {
+  heading = entered.heading()
   match mismatch {
-    :no_such_line => "There is no line {typed.number} yet. Check its number."
-    :differs_from(line) =>
-      "Line {line.number} is different. Make sure that the notebook says this, and type it again:\n"
-        + slips.point_out(line, typed)
-  }
-}
-
-fn explain_spare(mismatch: SpareMismatch, typed: TypedSpare) -> Text {
-  match mismatch {
-    :no_such_spare => "There is no spare line {typed.label}. Check its label."
-    :differs_from(spare) => "Spare line {spare.label} is different. Make sure that the notebook says this, and type it again:\n"
-      + slips.point_out_spare(spare, typed)
+    :no_such_line => match heading {
+      :number(number) => "There is no line {number} yet. Check its number."
+      :label(label) => "There is no spare line {label}. Check its label."
+    }
+    :differs_from(right) =>
+      "{heading.title()} is different. Make sure that the notebook says this, and type it again:\n"
+        + slips.point_out(heading, right, entered)
   }
 }

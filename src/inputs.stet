@@ -1,6 +1,7 @@
 // What she can type from the notebook.
-import ./lines { Typed }
-import ./spares { TypedSpare }
+import ./lines { LineNumber, Typed }
+import ./spares { Label, TypedSpare }
+import ./symbols { Symbol }
 
 pub type Input =
   | ordinary(Typed)
@@ -19,9 +20,37 @@ pub fn parse(text: Str) -> Input {
   if lines.says_lost(text) { :lost(typed) } else { :ordinary(typed) }
 }
 
-pub fn Input.title(self) -> Text {
+pub fn Input.marks(self) -> [Symbol?] {
   match self {
-    :ordinary(typed) | :lost(typed) => "Line {typed.number}"
-    :spare(typed) => "Spare line {typed.label}"
+    :ordinary(typed) | :lost(typed) => typed.marks
+    :spare(typed) => typed.marks
+  }
+}
+
+pub fn Input.heading(self) -> Heading {
+  match self {
+    :ordinary(typed) | :lost(typed) => :number(typed.number)
+    :spare(typed) => :label(typed.label)
+  }
+}
+
+pub fn Input.title(self) -> Text { @heading().title() }
+
+// What a line begins with. An ordinary line has a number, and a spare line has a label.
+pub type Heading = number(LineNumber) | label(Label)
+
+pub Heading is Shown {
+  fn text(self) -> Text {
+    match self {
+      :number(number) => "{number}"
+      :label(label) => "{label}"
+    }
+  }
+}
+
+pub fn Heading.title(self) -> Text {
+  match self {
+    :number(number) => "Line {number}"
+    :label(label) => "Spare line {label}"
   }
 }

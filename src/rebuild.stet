@@ -168,8 +168,8 @@ pub fn Rebuild.accept(edit self, typed: Typed) -> Progress {
   if typed.number > @next_to_accept() { fail Fault.skips_ahead }
   if typed.number <= @storeroom.lines.size {
     @storeroom.confirm(typed) catch Mismatch(mismatch) {
-      :differs_from(line) = mismatch else panic("the storeroom has that line")
-      fail Fault.differs_from(line)
+      :differs_from(right) = mismatch else panic("the storeroom has that line")
+      fail Fault.differs_from(Line { number: typed.number, symbols: right })
     }
 
     @last_typed = max(@last_typed, typed.number)

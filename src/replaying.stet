@@ -134,19 +134,17 @@ fn explain(fault: Fault, entered: Input, rebuild: Rebuild) -> Text {
   if entered is :ordinary(typed) and likely_slip(typed, rebuild) is some(likely) {
     return "Line {typed.number} fails its check. Most likely {likely.slip.description}.\n"
       + "If this could be what was meant, correct the notebook and type it in:\n"
-      + slips.point_out(likely.line, typed)
+      + slips.point_out(:number(likely.line.number), likely.line.symbols, entered)
   }
 
   match fault {
     :skips_ahead =>
       "Line {rebuild.next_to_account_for()} is missing: that was {entered.title().lower_ascii()}."
-    :differs_from(line) => {
-      :ordinary(typed) = entered else panic("only an ordinary line is compared")
+    :differs_from(line) =>
       "There is already a different line {line.number}. If it's only a slip, correct the notebook "
-        + "and type it in:\n{slips.point_out(line, typed)}\n"
+        + "and type it in:\n{slips.point_out(:number(line.number), line.symbols, entered)}\n"
         + "Otherwise the backup is from another notebook, or has a line that was later given up. "
         + "In that last case, begin again with `{advice.restore_up_to(line.number - 1)}`."
-    }
     :fails_check => {
       complaint =
         "{entered.title()} fails its check, and no single slip explains it. Compare every "

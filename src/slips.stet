@@ -1,6 +1,6 @@
 // Points to where a line was miscopied.
+import ./inputs { Heading, Input }
 import ./lines { Chain, Line, LineNumber, Typed, check_size, group_size, max_content_size }
-import ./spares { Spare, TypedSpare }
 import ./symbols { Symbol, base }
 
 // Each unreadable character uses up one of the check's four, and a guess needs some left to test
@@ -100,23 +100,14 @@ fn differences(wanted: [Symbol], got: [Symbol?]) -> List<Int> {
   List.filled_by(wanted.size - tail - start, at => start + at)
 }
 
-// Returns the right line, and below it a row of pointers to where `typed` differs.
-pub fn point_out(right: Line, typed: Typed) -> Text {
-  positions = differences(right.symbols, typed.marks)
-  "  {right}\n  {pointer_row("{right.number}", right.number == typed.number, positions)}"
-}
-
-pub fn point_out_spare(right: Spare, typed: TypedSpare) -> Text {
-  positions = differences(right.symbols, typed.marks)
-  "  {right}\n  {pointer_row("{right.label}", right.label == typed.label, positions)}"
-}
-
-fn pointer_row(label: Str, is_label_right: Bool, positions: [Int]) -> Text {
-  var pointers = if is_label_right { "" } else { "^".repeat(label.size) }
-  margin = "{label}: ".size
-  for position in positions {
+// Returns the right line, and below it a row of pointers to where what she entered differs.
+pub fn point_out(heading: Heading, right: [Symbol], entered: Input) -> Text {
+  start = "{heading}"
+  var pointers = if heading == entered.heading() { "" } else { "^".repeat(start.size) }
+  margin = "{start}: ".size
+  for position in differences(right, entered.marks()) {
     pointers = pointers.pad_end(margin + position + position / group_size) + "^"
   }
 
-  pointers
+  "  {lines.written(start, right)}\n  {pointers}"
 }

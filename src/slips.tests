@@ -2,7 +2,7 @@ fn typed(text: Str) -> Typed { lines.parse(text) else panic("it has a number") }
 
 fn pointers(text: Str) -> Text {
   right = typed("12: 4K7A 09TE").line() else panic("it's all readable")
-  point_out(right, typed(text))
+  point_out(:number(12), right.symbols, :ordinary(typed(text)))
 }
 
 test "the pointers are under the characters to look at" {
@@ -64,7 +64,7 @@ test "a miscopied number is told from a missing line" {
   line = sample(8)
   renumbered = Typed { number: 21, marks: marks_of(line) }
   expect guess(renumbered, 12, chain) == Guess { slip: :wrong_number, line }
-  expect point_out(line, renumbered) == "  {line}\n  ^^"
+  expect point_out(:number(12), line.symbols, :ordinary(renumbered)) == "  {line}\n  ^^"
   expect guess(typed("{line}"), 11, chain) is none
 }
 

@@ -6,6 +6,7 @@ import ./entries { Closing }
 import ./lines { Line, LineNumber, Typed }
 import ./spares { Label, Spare, SpareSet, Step, TypedSpare }
 import ./stock { Movement, Stock }
+import ./symbols { Symbol }
 
 pub type Storeroom {
   pub readonly stock: Stock,
@@ -209,7 +210,8 @@ pub fn Storeroom.spares_to_copy(self) -> List<Spare> {
 
 pub fn Storeroom.count_waiting(self) -> Int { @waiting.size + @waiting_spares.size }
 
-pub type Mismatch = no_such_line | differs_from(Line)
+// Why a line of either kind isn't confirmed.
+pub type Mismatch = no_such_line | differs_from(right: List<Symbol>)
 
 spec fn is_exact(typed: Typed, line: Line) -> Bool {
   typed.marks.size == line.symbols.size
@@ -229,11 +231,12 @@ pub fn Storeroom.confirm(edit self, typed: Typed) {
   claim self == Storeroom { ..old self, waiting: @waiting }
 
   line = @lines.get(typed.number - 1) else fail Mismatch.no_such_line
-  if typed.marks != line.symbols.map(symbol => some(symbol)) { fail Mismatch.differs_from(line) }
+  if typed.marks != line.symbols.map(symbol => some(symbol)) {
+    fail Mismatch.differs_from(line.symbols)
+  }
+
   @waiting.retain(number => number != typed.number)
 }
-
-pub type SpareMismatch = no_such_spare | differs_from(Spare)
 
 pub fn Storeroom.confirm_spare(edit self, typed: TypedSpare) {
   // It takes every character of one of her spare lines, and ends the wait for that one alone.
@@ -247,10 +250,10 @@ pub fn Storeroom.confirm_spare(edit self, typed: TypedSpare) {
 
   claim self == Storeroom { ..old self, waiting_spares: @waiting_spares }
 
-  if not @sets.any(set => set.labels().has(typed.label)) { fail SpareMismatch.no_such_spare }
+  if not @sets.any(set => set.labels().has(typed.label)) { fail Mismatch.no_such_line }
   spare = Spare.of(typed.label, @lines)
   if typed.marks != spare.symbols.map(symbol => some(symbol)) {
-    fail SpareMismatch.differs_from(spare)
+    fail Mismatch.differs_from(spare.symbols)
   }
 
   @waiting_spares.retain(label => label != typed.label)
