@@ -2,6 +2,7 @@
 import error
 import unicode
 import ./disk
+import ./names
 import ./restoring
 import ./stock { Action, Movement }
 import ./storeroom { Storeroom }
@@ -16,7 +17,7 @@ pub fn record(folder: Path, words: [Text], action: Action) {
   claim before Console.print(_) { disk.change returned _ }
 
   storeroom = disk.change(folder, (edit room) => {
-    name = room.stock.name_for(words.join(" "))
+    name = names.name_for(room.stock, words.join(" "))
       else fail error.other("An item's name can't be blank, or have control characters.")
     room.record(Movement { name, action })
   })

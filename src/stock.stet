@@ -1,5 +1,4 @@
 // The items in a storeroom, and the movements that change them.
-import unicode
 
 pub type Quantity = Int where it >= 0
 pub type Amount = Int where it >= 1
@@ -30,43 +29,6 @@ pub Refusal is Shown {
 
 fn is_name(text: Str) -> Bool {
   not text.is_empty() and not text.char_list().any(c => c.is_unsafe_to_print())
-}
-
-// These are the only invisible marks that no name can have, since they could reorder what's
-// printed.
-fn is_direction_mark(character: Char) -> Bool {
-  unicode.is_default_ignorable(character) and character.is_unsafe_to_print()
-}
-
-fn with_blanks_as_typed(typed: Str) -> Name? {
-  var kept = ""
-  for character in typed.chars {
-    if not is_direction_mark(character) { kept.push_char(character) }
-  }
-
-  Name.of(unicode.name_key(kept).words().list().join(" "))
-}
-
-// Evens out capitals, spaces, accents and invisible marks, so that every way of typing a name finds
-// the same item.
-fn parse_name(typed: Str) -> Name? {
-  var visible = ""
-  for character in (try with_blanks_as_typed(typed)).chars {
-    if not unicode.is_default_ignorable(character) { visible.push_char(character) }
-  }
-
-  Name.of(unicode.words(unicode.name_key(visible)).join(" "))
-}
-
-// Returns the name of the item that she means, or else the name that a new one would get. Earlier
-// versions listed names with odd spaces and invisible marks in them, and an exact match comes first
-// so that each of those can still be moved.
-pub fn Stock.name_for(self, typed: Str) -> Name? {
-  exact = try with_blanks_as_typed(typed)
-  if @quantity(exact) is not none { return exact }
-
-  name = try parse_name(typed)
-  @items.first_where(item => parse_name(item.name) == name)?.name else name
 }
 
 spec fn quantity_after(before: Int, action: Action) -> Int {
