@@ -16,6 +16,9 @@ pub fn in_stocked_shop(scene: fn()) {
   })
 }
 
+// What `stock` shows in that shop.
+pub const monday_stock = "palm oil   8\nrice      20\n"
+
 // Runs a command that has to succeed, and returns what it printed.
 pub fn run(command: Str, input: Str = "") -> Text {
   outcome = run_command(command, input: input)
