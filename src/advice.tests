@@ -1,6 +1,8 @@
 // Follows the advice that a restore gives, to see where it leads.
 import server/scenarios { run_command }
-import ./shop { back_up, close_day, notebook_lines, on_new_computer, refusal, run, run_all }
+import ./shop {
+  back_up, close_day, notebook_lines, on_new_computer, refusal, replay, run, run_all, try_replay,
+}
 
 // Closes the day, and copies and confirms its lines.
 fn copy_day(edit notebook: List<Text>) {
@@ -12,7 +14,7 @@ fn copy_day(edit notebook: List<Text>) {
 // Restores without a backup, and gives up all but these lines.
 fn start_again_with(notebook: [Text]) {
   run_all(["restore --replace"])
-  _ = run("replay", notebook.join("\n"))
+  _ = replay(notebook)
   run_all(["finish {notebook.size}"])
 }
 
@@ -49,14 +51,14 @@ test "she's led to --up-to when the line that replaced the backup's is lost" wit
       copy_day(edit later)
     }
 
-    torn = ([first_line, "2: lost", later[1]] + notebook_lines(run("spare 1"))).join("\n")
+    torn = [first_line, "2: lost", later[1]] + notebook_lines(run("spare 1"))
     run_all(["restore {backup} --replace"])
-    expect run_command("replay", input: torn).stdout
+    expect try_replay(torn).stdout
       .ends_with("type line 2, to check the backup against it. {leaving_out(2)}\n")
     expect run_command("finish 2") == refusal("Type {checking_against(2)} {trusting}")
 
     run_all(["restore {backup} --replace --up-to 1"])
-    _ = run("replay", torn)
+    _ = replay(torn)
     run_all(["finish 3"])
     expect run("stock") == "rice  13\n"
   })
@@ -68,14 +70,14 @@ test "she's led to --up-to when the notebook ends before the backup does" with s
     expect run_command("finish 1")
       == refusal("The backup goes on to line 2. Type {checking_against(1)}")
 
-    _ = run("replay", first_line)
+    _ = replay([first_line])
     expect run_command("finish 1 {each("", "--without-notebook")}") == refusal(
       "The notebook should go on to line 2, at least. If the backup has lines after 1 that an "
         + "earlier restore gave up, begin again without them by `restore BACKUP --replace --up-to 1`."
     )
 
     run_all(["restore {backup} --replace --up-to 1"])
-    _ = run("replay", first_line)
+    _ = replay([first_line])
     run_all(["finish 1"])
     expect run("stock") == "rice  20\n"
   })
@@ -100,7 +102,7 @@ fn restore_as_told(backup: Str, typed: [Text], last: Int) {
   var tried: List<Text> = ["restore BACKUP --replace"]
   loop {
     run_all([tried[tried.size - 1].replace("BACKUP", backup)])
-    replayed = run_command("replay", input: typed.join("\n"))
+    replayed = try_replay(typed)
     finished = run_command("finish {last}")
     if finished.exit_code == 0 { return }
 
@@ -161,7 +163,7 @@ test "a backup from between closing and confirming is trusted, and isn't offered
     run_all(["in 100 rice"])
     unconfirmed = close_day()
     run_all(["restore {back_up()} --replace"])
-    _ = run("replay", "{notebook[0]}\n2: lost")
+    _ = replay([notebook[0], "2: lost"])
 
     finish = each("finish 2 --without-notebook", "finish 1")
     if each(false, true) {
@@ -222,13 +224,15 @@ test "wherever a restore has got to, each thing that finish offers does what it 
   is_trusted: Bool,
 ) with scenarios {
   with_restore_begun(days_in_backup, confirmed, notebook => {
-    _ = run("replay", notebook[..typed_in_order].join("\n"))
+    _ = replay(notebook[..typed_in_order])
     for typing in typings {
-      _ = run_command("replay", input: match typing {
+      text = match typing {
         :line(number) => notebook[number - 1]
         :lost(number) => "{number}: lost"
         :spare(number) => "{number}-{number}/1: {"0000".repeat(6)}"
-      })
+      }
+
+      _ = try_replay([text])
     }
 
     command = "finish {last} {if is_trusted { "--without-notebook" } else { "" }}"
@@ -243,8 +247,7 @@ test "wherever a restore has got to, each thing that finish offers does what it 
 
     if number_after("ype line ", said) is some(number) {
       // It may go on to say that a later line can't be rebuilt.
-      expect run_command("replay", input: notebook[number - 1]).stdout
-        .starts_with("Line {number} is already here")
+      expect try_replay([notebook[number - 1]]).stdout.starts_with("Line {number} is already here")
     }
 
     if ending is not none or said.contains("--give-up") or said.contains("--without-notebook") {

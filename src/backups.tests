@@ -1,5 +1,5 @@
 import server/scenarios { check_all_or_nothing, read_file_bytes, run_command, write_file }
-import ./shop { back_up, close_day, in_stocked_shop, refusal, run, run_all, working_file }
+import ./shop { back_up, close_day, in_stocked_shop, refusal, replay, run, run_all, working_file }
 
 test "a later backup leaves an earlier one alone" with scenarios {
   in_stocked_shop(() => {
@@ -62,7 +62,7 @@ test "a backup has no line that a power cut could take back" with scenarios {
     run_all(["out 3 rice"])
     notebook = close_day()
     run_all(["restore {backup} --replace"])
-    _ = run("replay", notebook.join("\n"))
+    _ = replay(notebook)
     run_all(["finish {notebook.size}"])
     expect run("stock") == "palm oil   8\nrice      17\n"
   })

@@ -1,6 +1,6 @@
 import codec
 import server/scenarios { write_file }
-import ./shop { on_new_computer, run, run_all }
+import ./shop { on_new_computer, replay, run, run_all }
 
 test "a file with any byte changed, or cut short anywhere, is refused" {
   var file = with_checksum("some stock")
@@ -48,7 +48,7 @@ test "a backup from the first version still restores" with scenarios {
   on_new_computer(() => {
     write_sample("old.backup", first_backup)
     expect run("restore old.backup").contains("from line 2.")
-    _ = run("replay", first_notebook[1..].join("\n"))
+    _ = replay(first_notebook[1..])
     run_all(["finish 5"])
     expect run("stock") == last_stock
   })
@@ -76,7 +76,7 @@ test "movements that the first version recorded can be taken back" with scenario
 test "a restore that the first version began still carries on" with scenarios {
   on_new_computer(() => {
     write_sample(shop.working_file, first_restore)
-    _ = run("replay", first_notebook[1..].join("\n"))
+    _ = replay(first_notebook[1..])
     run_all(["finish 5"])
     expect run("stock") == last_stock
   })
@@ -92,7 +92,7 @@ const second_restore = """
 test "a restore that was begun before there were spare lines still carries on" with scenarios {
   on_new_computer(() => {
     write_sample(shop.working_file, second_restore)
-    _ = run("replay", "2: G0CD WF8C Y0H4 8AWN YRXF")
+    _ = replay(["2: G0CD WF8C Y0H4 8AWN YRXF"])
     run_all(["finish 2"])
     expect run("stock") == "palm oil    0\nrice 50kg  20\n"
   })

@@ -2,8 +2,8 @@ import server/scenarios {
   check_all_or_nothing, check_concurrent, remove_file, run_command, start_command,
 }
 import ./shop {
-  back_up, close_day, in_stocked_shop, miscopied, monday_stock, refusal, run, run_all, type_line,
-  working_file,
+  back_up, close_day, in_stocked_shop, miscopied, monday_stock, refusal, replay, run, run_all,
+  try_replay, type_line, working_file,
 }
 
 const wednesday_stock = "palm oil   7\nrice      12\nẹ̀wà       30\n"
@@ -36,7 +36,7 @@ fn after_the_loss(scene: fn(Str, [Text])) {
 test "a backup and the notebook restore the stock, and the notebook carries on" with scenarios {
   after_the_loss((backup, notebook) => {
     expect run("restore {backup}").contains("from line 3.")
-    _ = run("replay", notebook[each(0, 2)..].join("\n"))
+    _ = replay(notebook[each(0, 2)..])
     run_all(["finish 5"])
     expect run("stock") == wednesday_stock
 
@@ -48,7 +48,7 @@ test "a backup and the notebook restore the stock, and the notebook carries on" 
 test "the whole notebook needs no backup" with scenarios {
   after_the_loss((_, notebook) => {
     run_all(["restore"])
-    _ = run("replay", notebook.join("\n"))
+    _ = replay(notebook)
     run_all(["finish 5"])
     expect run("stock") == wednesday_stock
   })
@@ -57,18 +57,19 @@ test "the whole notebook needs no backup" with scenarios {
 test "a mistake is flagged, and the backup's stock is untouched" with scenarios {
   after_the_loss((backup, notebook) => {
     run_all(["restore {backup}"])
-    (input, complaint) = each(
-      (notebook[3], "Line 3 is missing: that was line 4."),
-      ("{notebook[2]}\n{notebook[4]}", "Line 4 is missing: that was line 5."),
-      ("{notebook[2]}\n{miscopied(notebook[3], 9)}", "Line 4 fails its check."),
-      ("{notebook[2][..3]}?{notebook[2][4..]}", "Most likely part of it can't be read."),
-      ("{notebook[2][..3]}???{notebook[2][6..]}", "no single slip explains it"),
-      (miscopied(notebook[1], 9), "There is already a different line 2."),
-    )
-    outcome = run_command("replay", input: input)
+    cases: [(List<Text>, Text)] = [
+      ([notebook[3]], "Line 3 is missing: that was line 4."),
+      ([notebook[2], notebook[4]], "Line 4 is missing: that was line 5."),
+      ([notebook[2], miscopied(notebook[3], 9)], "Line 4 fails its check."),
+      (["{notebook[2][..3]}?{notebook[2][4..]}"], "Most likely part of it can't be read."),
+      (["{notebook[2][..3]}???{notebook[2][6..]}"], "no single slip explains it"),
+      ([miscopied(notebook[1], 9)], "There is already a different line 2."),
+    ]
+    (typed, complaint) = cases[each(0..cases.size)]
+    outcome = try_replay(typed)
     expect outcome.exit_code == 1 and outcome.stdout.contains(complaint)
 
-    _ = run("replay", notebook[1])
+    _ = replay([notebook[1]])
     expect run("finish 2").contains("the backup's later movements")
     expect run("stock") == "palm oil   8\nrice      17\n"
   })
@@ -80,11 +81,11 @@ test "an entry whose lines disagree is flagged, and can be typed again" with sce
     other_notebook = close_day()
     run_all(["restore --replace"])
 
-    outcome = run_command("replay", input: "{notebook[0]}\n{other_notebook[1]}\n{notebook[0]}")
+    outcome = try_replay([notebook[0], other_notebook[1], notebook[0]])
     expect outcome.exit_code == 1 and outcome.stdout.ends_with("Type it again from line 1.\n")
     expect not outcome.stderr.contains("are saved")
 
-    _ = run("replay", notebook[..2].join("\n"))
+    _ = replay(notebook[..2])
     run_all(["finish 2"])
     expect run("stock") == monday_stock
   })
@@ -93,7 +94,7 @@ test "an entry whose lines disagree is flagged, and can be typed again" with sce
 test "a repeated line is flagged, and counts once" with scenarios {
   after_the_loss((backup, notebook) => {
     run_all(["restore {backup}"])
-    said = run("replay", [2, 2, 3, 3, 4, 4].map(at => notebook[at]).join("\n"))
+    said = replay([2, 2, 3, 3, 4, 4].map(at => notebook[at]))
     expect said.count("is already here, and isn't counted again.") == 3
     run_all(["finish 5"])
     expect run("stock") == wednesday_stock
@@ -103,7 +104,7 @@ test "a repeated line is flagged, and counts once" with scenarios {
 test "missing last lines are flagged, and trading waits for the restore" with scenarios {
   after_the_loss((backup, notebook) => {
     run_all(["restore {backup}"])
-    _ = run("replay", notebook[2..4].join("\n"))
+    _ = replay(notebook[2..4])
     expect run_command("finish 5").stderr.contains("Line 5 is missing")
     expect run_command("finish 3") == refusal(
       "The notebook should go on to line 4, at least. If the backup has lines after 3 that an "
@@ -151,7 +152,7 @@ test "lines that a backup hadn't seen confirmed are asked for, or stay to be cop
     expect run_command("finish 2").exit_code == 1
 
     copied = each(0..=2)
-    _ = run("replay", monday[..copied].join("\n"))
+    _ = replay(monday[..copied])
     said = run("finish {copied}")
     expect said.contains("never confirmed") == (copied < 2)
     expect said.ends_with(
@@ -169,7 +170,7 @@ test "a restore carries on from its last line after a power cut" with scenarios 
     scenarios.power_loss()
 
     expect run("status").contains("from line 4.")
-    _ = run("replay", notebook[3..].join("\n"))
+    _ = replay(notebook[3..])
     run_all(["finish 5"])
     expect run("stock") == wednesday_stock
   })
@@ -188,7 +189,7 @@ fn after_two_losses(scene: fn(Str, [Text])) {
 
     remove_file(working_file)
     run_all(["restore"])
-    _ = run("replay", notebook.join("\n"))
+    _ = replay(notebook)
     run_all(["finish 2", "out 10 rice"])
     copy_day(edit notebook)
 
@@ -204,8 +205,8 @@ test "a backup with a line that was crossed out isn't taken for the notebook's s
     expect run("restore {backup}").contains("from line 4.")
     expect run_command("finish 3").exit_code == 1
 
-    _ = run("replay", notebook[..2].join("\n"))
-    expect run_command("replay", input: notebook[2]).stdout.contains("already a different line 3.")
+    _ = replay(notebook[..2])
+    expect try_replay([notebook[2]]).stdout.contains("already a different line 3.")
     expect run_command("finish 3").exit_code == 1
   })
 }
@@ -213,12 +214,12 @@ test "a backup with a line that was crossed out isn't taken for the notebook's s
 // Types the whole notebook. If that's flagged, she starts again in the way that she's told to.
 fn restore_as_told(backup: Str, notebook: [Text]) {
   run_all(["restore {backup} --replace"])
-  outcome = run_command("replay", input: notebook.join("\n"))
+  outcome = try_replay(notebook)
   if outcome.exit_code != 0 {
     advice = outcome.stdout.split('`').first_where(part => part.starts_with("restore BACKUP"))
       else panic("she's told how to go on")
     run_all([advice.replace("BACKUP", backup)])
-    _ = run("replay", notebook.join("\n"))
+    _ = replay(notebook)
   }
 
   run_all(["finish {notebook.size}"])
@@ -241,12 +242,12 @@ test "a line that can't follow the backup leads her to the line that differs" wi
     copy_day(edit longer)
 
     run_all(["restore {backup} --replace"])
-    expect run_command("replay", input: longer[4]).stdout.contains("If it is, type line 4,")
-    expect run_command("replay", input: longer[3]).stdout.contains("--replace --up-to 3`")
+    expect try_replay([longer[4]]).stdout.contains("If it is, type line 4,")
+    expect try_replay([longer[3]]).stdout.contains("--replace --up-to 3`")
 
     // Line 3 is only the start of one of the backup's entries.
     expect run("restore {backup} --replace --up-to 3").contains("from line 3.")
-    _ = run("replay", longer[2..].join("\n"))
+    _ = replay(longer[2..])
     run_all(["finish 5"])
     expect run("stock") == "palm oil  8\nrice      7\n"
   })
@@ -260,7 +261,7 @@ type History = List<Day> where 1 <= it.size <= 4
 fn recover(edit notebook: List<Text>) {
   remove_file(working_file)
   run_all(["restore"])
-  _ = run("replay", notebook.join("\n"))
+  _ = replay(notebook)
   while run_command("finish {notebook.size}").exit_code != 0 {
     _ = notebook.pop() else panic("a blank notebook can be restored")
   }
@@ -300,7 +301,7 @@ test "a backup that no line follows needs its last line, unless the notebook is 
     expect run_command("finish {each(1, 3)} --without-notebook").exit_code == 1
 
     if each(true, false) {
-      _ = run("replay", notebook[1])
+      _ = replay([notebook[1]])
       run_all(["finish 2"])
     } else {
       run_all(["finish 2 --without-notebook"])
@@ -327,7 +328,7 @@ test "whatever fails, each step of a restore is whole or not begun" with scenari
 test "the same line typed in two windows at once counts once" with scenarios {
   after_the_loss((backup, notebook) => {
     run_all(["restore {backup}"])
-    _ = run("replay", notebook[2..4].join("\n"))
+    _ = replay(notebook[2..4])
     check_concurrent(
       "replay",
       "replay",
@@ -341,7 +342,7 @@ test "the same line typed in two windows at once counts once" with scenarios {
 test "a line that's accepted while another window is at work is kept" with scenarios {
   after_the_loss((backup, notebook) => {
     run_all(["restore {backup}"])
-    _ = run("replay", notebook[2..4].join("\n"))
+    _ = replay(notebook[2..4])
     (other, input) = each(("replay", notebook[3][..]), ("finish 4", ""))
     check_concurrent(
       other,
@@ -373,10 +374,10 @@ test "a slip in any line that she can type is pointed out, to be put right in th
   after_the_loss((backup, notebook) => {
     run_all(["restore {backup}"])
     accepted = each(2..=4)
-    _ = run("replay", notebook[2..accepted].join("\n"))
+    _ = replay(notebook[2..accepted])
 
     line = notebook[each(0..=accepted)]
-    said = run_command("replay", input: miscopied(line, 9)).stdout
+    said = try_replay([miscopied(line, 9)]).stdout
     expect said.contains("  {line}\n           ^\n")
     expect said.contains("correct the notebook")
   })

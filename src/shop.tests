@@ -30,6 +30,12 @@ pub fn run_all(commands: [Str]) {
   for command in commands { _ = run(command) }
 }
 
+// Pipes lines to `replay`, which has to succeed, and returns what it printed.
+pub fn replay(typed: [Text]) -> Text { run("replay", typed.join("\n")) }
+
+// Pipes lines to `replay`, which may flag them.
+pub fn try_replay(typed: [Text]) -> CommandResult { run_command("replay", input: typed.join("\n")) }
+
 pub fn notebook_lines(printed: Str) -> List<Text> {
   printed.lines().map(line => Text(line.trim())).filter(line => line.get(0)?.is_digit() == true)
 }

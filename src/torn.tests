@@ -1,8 +1,8 @@
 // Restores from a notebook that has lost some of its lines.
 import server/scenarios { check_all_or_nothing, check_concurrent, run_command, start_command }
 import ./shop {
-  back_up, close_day, in_stocked_shop, miscopied, on_new_computer, refusal, run, run_all,
-  torn_notebook, torn_spares, type_line,
+  back_up, close_day, in_stocked_shop, miscopied, on_new_computer, refusal, replay, run, run_all,
+  torn_notebook, torn_spares, try_replay, type_line,
 }
 
 const last_stock =
@@ -10,11 +10,9 @@ const last_stock =
 
 fn line(number: Int) -> Text { torn_notebook[number - 1] }
 
-fn replay(typed: [Text]) -> Text { run("replay", typed.join("\n")) }
-
 // Types lines that have to be flagged, and returns what was printed.
 fn flagged(typed: [Text]) -> Text {
-  outcome = run_command("replay", input: typed.join("\n"))
+  outcome = try_replay(typed)
   expect outcome.exit_code == 1 and outcome.stderr.contains("Stopped")
   outcome.stdout
 }
@@ -146,8 +144,8 @@ test "she isn't kept at the prompt for a lost line that the backup has" with sce
 
 test "whatever fails, a restore keeps all that it called lost or held" with scenarios {
   with_line_4_lost(() => {
-    typed = [line(5), line(6), "7: lost", torn_spares[0]].join("\n")
-    said = simulate(() => run_command("replay", input: typed)).stdout
+    typed = [line(5), line(6), "7: lost", torn_spares[0]]
+    said = simulate(() => try_replay(typed)).stdout
     scenarios.power_loss()
 
     status = run("status")
@@ -470,7 +468,7 @@ test "whatever slips were held before, the corrected notebook restores in one pi
       })
     }
 
-    for text in tries { _ = run_command("replay", input: text) }
+    for text in tries { _ = try_replay([text]) }
 
     torn = List.filled_by(8, at => if first_lost <= at + 1 < first_lost + lost_count {
       "{at + 1}: lost"
