@@ -1,21 +1,8 @@
 // Follows the advice that a restore gives, to see where it leads.
 import server/scenarios { run_command }
 import ./shop {
-  back_up, close_day, notebook_lines, on_new_computer, refusal, replay, run, run_all, try_replay,
-}
-
-// Closes the day, and copies and confirms its lines.
-fn copy_day(edit notebook: List<Text>) {
-  entry = close_day()
-  _ = run("confirm", entry.join("\n"))
-  notebook.extend(entry)
-}
-
-// Restores without a backup, and gives up all but these lines.
-fn start_again_with(notebook: [Text]) {
-  run_all(["restore --replace"])
-  _ = replay(notebook)
-  run_all(["finish {notebook.size}"])
+  back_up, close_day, copy_day, notebook_lines, offered, on_new_computer, refusal, replay, run,
+  run_all, start_again_with, try_replay,
 }
 
 // Line 1 has 20 rice. The backup also has a line 2 that adds 100, which was then given up.
@@ -27,7 +14,7 @@ fn with_line_2_given_up(scene: fn(Str, Text)) {
     run_all(["in 100 rice"])
     copy_day(edit notebook)
     backup = back_up()
-    start_again_with(notebook[..1])
+    expect start_again_with(notebook[..1]) == notebook[..1]
     scene(backup, notebook[0])
   })
 }
@@ -92,13 +79,9 @@ test "the help says what each of finish's options is for" with scenarios {
   })
 }
 
-// The command in backquotes that begins like this.
-fn offered(said: Str, start: Str) -> Str? {
-  said.split('`').first_where(part => part.starts_with(start))
-}
-
-// She types all that the notebook has, and begins again whenever she's told how to.
-fn restore_as_told(backup: Str, typed: [Text], last: Int) {
+// She types all that the notebook has, and begins again whenever `replay` or `finish` tells her how
+// to. That may take many tries, but never the same one twice.
+fn follow_advice_to_the_end(backup: Str, typed: [Text], last: Int) {
   var tried: List<Text> = ["restore BACKUP --replace"]
   loop {
     run_all([tried[tried.size - 1].replace("BACKUP", backup)])
@@ -115,12 +98,14 @@ fn restore_as_told(backup: Str, typed: [Text], last: Int) {
 }
 
 type DayCount = Int where 0 <= it <= 2
-data Day { has_new_item: Bool, days_given_up: DayCount }
-type History = List<Day> where 1 <= it.size <= 4
+
+// A day that's copied in full, after which a restore may give up the last few days.
+data CopiedDay { has_new_item: Bool, days_given_up: DayCount }
+type CopiedDays = List<CopiedDay> where 1 <= it.size <= 4
 type LinesFromEnd = Int where 0 <= it <= 3
 
 test "whatever was given up or torn, the advice leads every backup to the notebook's stock" (
-  history: History,
+  days: CopiedDays,
   torn: LinesFromEnd?,
 ) with scenarios {
   on_new_computer(() => {
@@ -128,7 +113,7 @@ test "whatever was given up or torn, the advice leads every backup to the notebo
     run_all(["start", "new rice", "in 20 rice"])
     copy_day(edit notebook)
     var day_ends: List<Int> = [notebook.size]
-    for at, day in history {
+    for at, day in days {
       run_all([if day.has_new_item { "new tomato paste {at}" } else { "out {at + 1} rice" }])
       copy_day(edit notebook)
       day_ends.push(notebook.size)
@@ -136,7 +121,7 @@ test "whatever was given up or torn, the advice leads every backup to the notebo
       if day.days_given_up > 0 {
         day_ends.truncate(max(day_ends.size - day.days_given_up, 1))
         notebook.truncate(day_ends[day_ends.size - 1])
-        start_again_with(notebook)
+        expect start_again_with(notebook) == notebook
       }
     }
 
@@ -148,7 +133,7 @@ test "whatever was given up or torn, the advice leads every backup to the notebo
     }
 
     for backup in backups {
-      restore_as_told(backup, typed, notebook.size)
+      follow_advice_to_the_end(backup, typed, notebook.size)
       expect run("stock") == on_paper
     }
   })

@@ -2,17 +2,11 @@ import server/scenarios {
   check_all_or_nothing, check_concurrent, remove_file, run_command, start_command,
 }
 import ./shop {
-  back_up, close_day, in_stocked_shop, miscopied, monday_stock, refusal, replay, run, run_all,
-  try_replay, type_line, working_file,
+  back_up, close_day, copy_day, in_stocked_shop, miscopied, monday_stock, offered, refusal, replay,
+  run, run_all, start_again_with, try_replay, type_line, working_file,
 }
 
 const wednesday_stock = "palm oil   7\nrice      12\nẹ̀wà       30\n"
-
-fn copy_day(edit notebook: List<Text>) {
-  entry = close_day()
-  _ = run("confirm", entry.join("\n"))
-  notebook.extend(entry)
-}
 
 // Monday is lines 1 and 2, Tuesday is 3 and 4, and Wednesday is 5. The backup is from Tuesday noon,
 // and the working file has since been lost.
@@ -132,7 +126,7 @@ test "a movement that was taken back after a backup doesn't come back with the n
 
     copy_day(edit notebook)
 
-    restore_as_told(backup, notebook)
+    restore_in_two_tries(backup, notebook)
     expect run("stock") == monday_stock and run_command("undo").exit_code == 1
   })
 }
@@ -211,13 +205,13 @@ test "a backup with a line that was crossed out isn't taken for the notebook's s
   })
 }
 
-// Types the whole notebook. If that's flagged, she starts again in the way that she's told to.
-fn restore_as_told(backup: Str, notebook: [Text]) {
+// She types a notebook that has all its lines. If that's flagged, `replay` has to tell her how to
+// start again, and the second try has to succeed.
+fn restore_in_two_tries(backup: Str, notebook: [Text]) {
   run_all(["restore {backup} --replace"])
   outcome = try_replay(notebook)
   if outcome.exit_code != 0 {
-    advice = outcome.stdout.split('`').first_where(part => part.starts_with("restore BACKUP"))
-      else panic("she's told how to go on")
+    advice = offered(outcome.stdout, "restore BACKUP") else panic("she's told how to go on")
     run_all([advice.replace("BACKUP", backup)])
     _ = replay(notebook)
   }
@@ -227,7 +221,7 @@ fn restore_as_told(backup: Str, notebook: [Text]) {
 
 test "a backup with a line that was crossed out still restores the notebook" with scenarios {
   after_two_losses((backup, notebook) => {
-    restore_as_told(backup, notebook)
+    restore_in_two_tries(backup, notebook)
     expect run("stock") == "palm oil   8\nrice      10\n"
   })
 }
@@ -235,7 +229,7 @@ test "a backup with a line that was crossed out still restores the notebook" wit
 test "a line that can't follow the backup leads her to the line that differs" with scenarios {
   after_two_losses((backup, notebook) => {
     var longer = copy notebook
-    restore_as_told(backup, longer)
+    restore_in_two_tries(backup, longer)
     run_all(["out 1 rice"])
     copy_day(edit longer)
     run_all(["out 2 rice"])
@@ -254,39 +248,34 @@ test "a line that can't follow the backup leads her to the line that differs" wi
 }
 
 type LineCount = Int where 0 <= it <= 3
-data Day { has_new_item: Bool, lines_copied: LineCount, is_computer_lost: Bool }
-type History = List<Day> where 1 <= it.size <= 4
 
-// Restores from the notebook alone, and crosses out any entry that was only partly copied.
-fn recover(edit notebook: List<Text>) {
-  remove_file(working_file)
-  run_all(["restore"])
-  _ = replay(notebook)
-  while run_command("finish {notebook.size}").exit_code != 0 {
-    _ = notebook.pop() else panic("a blank notebook can be restored")
-  }
-}
+// A day whose entry she may only partly copy, before the computer may be lost.
+data HurriedDay { has_new_item: Bool, lines_copied: LineCount, is_computer_lost: Bool }
+type HurriedDays = List<HurriedDay> where 1 <= it.size <= 4
 
-test "whatever was lost and given up before, every backup restores the notebook" (history: History)
+test "whatever was lost and given up before, every backup restores the notebook" (days: HurriedDays)
     with scenarios {
   in_stocked_shop(() => {
     var notebook = List<Text>(), backups = List<Text>()
     copy_day(edit notebook)
-    for at, day in history {
+    for at, day in days {
       run_all([if day.has_new_item { "new tomato paste {at}" } else { "out {at + 1} rice" }])
       backups.push(back_up())
       copied = copy close_day().first_items(day.lines_copied)
       _ = run_command("confirm", input: copied.join("\n"))
       notebook.extend(copied)
       backups.push(back_up())
-      if day.is_computer_lost { recover(edit notebook) }
+      if day.is_computer_lost {
+        remove_file(working_file)
+        notebook = start_again_with(notebook)
+      }
     }
 
     run_all(["out 1 palm oil"])
     copy_day(edit notebook)
     on_paper = run("stock")
     for backup in backups {
-      restore_as_told(backup, notebook)
+      restore_in_two_tries(backup, notebook)
       expect run("stock") == on_paper and close_day().is_empty()
     }
   })

@@ -43,6 +43,31 @@ pub fn notebook_lines(printed: Str) -> List<Text> {
 // Closes the day, and returns the lines that it asks to have copied.
 pub fn close_day() -> List<Text> { notebook_lines(run("close")) }
 
+// Closes the day, and copies and confirms its lines.
+pub fn copy_day(edit notebook: List<Text>) {
+  entry = close_day()
+  _ = run("confirm", entry.join("\n"))
+  notebook.extend(entry)
+}
+
+// Restores from these lines alone, and returns those that it keeps. That's all of them, unless the
+// last entry was only partly copied.
+pub fn start_again_with(notebook: [Text]) -> List<Text> {
+  run_all(["restore --replace"])
+  _ = replay(notebook)
+  var kept = copy notebook
+  while run_command("finish {kept.size}").exit_code != 0 {
+    _ = kept.pop() else panic("a blank notebook can be restored")
+  }
+
+  kept
+}
+
+// The command in backquotes that begins like this.
+pub fn offered(said: Str, start: Str) -> Str? {
+  said.split('`').first_where(part => part.starts_with(start))
+}
+
 pub fn refusal(message: Str, exit_code: Int = 1) -> CommandResult {
   CommandResult { exit_code, stderr: "paperstock: {message}\n" }
 }
