@@ -114,7 +114,7 @@ fn nothing_to_undo() -> scenarios.CommandResult {
   refusal("There is nothing to undo since the last closing.")
 }
 
-test "the ticket's slips are taken back, and leave no row behind" with scenarios {
+test "a wrong amount and a misspelled item are taken back, and leave no row behind" with scenarios {
   on_new_computer(() => {
     expect run("start") == "Started an empty storeroom. List its items with `new`.\n"
     expect run_command("undo") == nothing_to_undo()

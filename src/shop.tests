@@ -89,8 +89,8 @@ pub fn back_up() -> Text {
   "stick/{name}"
 }
 
-// The notebook in the ticket for spare lines. Its entries end at lines 3, 5, 6 and 8.
-pub const torn_notebook: List<Text> = [
+// A whole notebook of four days. Its entries end at lines 3, 5, 6 and 8.
+pub const sample_notebook: List<Text> = [
   "1: JEHJ NJD4 J824 YG0C DWF8 RYDV",
   "2: CY60 JJ8Y 140E KY0J 80H9 WVK1",
   "3: 0HND 0H2Q Q6DR JD87",
@@ -101,7 +101,8 @@ pub const torn_notebook: List<Text> = [
   "8: 18Y5 YY7M",
 ]
 
-pub const torn_spares: List<Text> = [
+// Its set of three spare lines.
+pub const sample_spares: List<Text> = [
   "1-7/3: NENM X80R 48A8 68VE PMY9 WG59",
   "2-8/3: 0HQY 1V46 140E KY0J 80H9 WVK1",
   "3-6/3: 4KNM 2W7R 75PY N0MA 0000 0000",

@@ -1,7 +1,7 @@
-import ./shop { torn_notebook }
+import ./shop { sample_notebook }
 
 fn notebook() -> List<Line> {
-  torn_notebook.map(text => lines.parse(text)?.line() else panic("that's a line"))
+  sample_notebook.map(text => lines.parse(text)?.line() else panic("that's a line"))
 }
 
 fn labels(first: LineNumber, last: LineNumber, step: Step) -> Text {
@@ -18,7 +18,7 @@ test labels {
 test "a spare line is the sum of the lines that it covers" {
   expect SpareSet { first: 1, last: 8, step: 3 }.labels()
       .map(label => "{Spare.of(label, notebook())}")
-    == shop.torn_spares
+    == shop.sample_spares
 }
 
 test "a spare line for one short line is that line, padded" {

@@ -2,13 +2,21 @@
 import server/scenarios { check_all_or_nothing, check_concurrent, run_command, start_command }
 import ./shop {
   back_up, close_day, in_stocked_shop, miscopied, on_new_computer, refusal, replay, run, run_all,
-  torn_notebook, torn_spares, try_replay, type_line,
+  sample_notebook, sample_spares, try_replay, type_line,
 }
 
 const last_stock =
   "beans      16\ngarri     255\npalm oil   21\nrice       30\nsalt       90\nsugar      48\n"
 
-fn line(number: Int) -> Text { torn_notebook[number - 1] }
+fn line(number: Int) -> Text { sample_notebook[number - 1] }
+
+// The whole notebook as she types it, when `count` neighbouring lines are lost.
+fn notebook_with_gap(first: Int, count: Int) -> List<Text> {
+  List.filled_by(sample_notebook.size, at => {
+    number = at + 1
+    if first <= number < first + count { "{number}: lost" } else { line(number) }
+  })
+}
 
 // Types lines that have to be flagged, and returns what was printed.
 fn flagged(typed: [Text]) -> Text {
@@ -49,7 +57,7 @@ test "lines after a lost one are held, and are checked in order once it turns up
 
 test "a line that skips, or can't be a line, is flagged and changes nothing" with scenarios {
   with_line_4_lost(() => {
-    _ = replay([line(5), torn_spares[0]])
+    _ = replay([line(5), sample_spares[0]])
     before = scenarios.read_file_bytes(shop.working_file)
     (input, complaint) = each(
       (line(7), "Line 6 is missing: that was line 7."),
@@ -59,7 +67,7 @@ test "a line that skips, or can't be a line, is flagged and changes nothing" wit
       ("6: 4207 2A51 FY95 3JC", "Line 6 can't be held: it has too many"),
       ("6: 4207", "Line 6 can't be held: it has too many"),
       ("6: {"4207".repeat(7)}", "Line 6 can't be held: it has too many"),
-      (torn_spares[0].replace("X", "?"), "Spare line 1-7/3 can't be held with a character"),
+      (sample_spares[0].replace("X", "?"), "Spare line 1-7/3 can't be held with a character"),
       ("3-6/3: 4KNM 2W7R 75PY N0MA", "Spare line 3-6/3 can't be held: it has too many"),
     )
     expect flagged([input]).starts_with(complaint)
@@ -106,7 +114,7 @@ test "a held line that disagrees with its entry drops it, and the later ones sta
 
 test "a restore can't finish past a lost line, but can give up before it" with scenarios {
   with_line_4_lost(() => {
-    _ = replay([line(5), line(6), torn_spares[1]])
+    _ = replay([line(5), line(6), sample_spares[1]])
     expect run_command("finish {each(4, 5, 6)}") == refusal(
       "Line 4 is missing. {goes_on_to(8)} "
         + "If a label is miscopied, give up all after 3 by `finish 3 --give-up`."
@@ -123,7 +131,7 @@ test "a restore can't finish past a lost line, but can give up before it" with s
 
 test "status says when a spare line covers two lost lines" with scenarios {
   with_line_4_lost(() => {
-    _ = replay([line(5), "6: lost", "7: lost", line(8)] + torn_spares)
+    _ = replay([line(5), "6: lost", "7: lost", line(8)] + sample_spares)
     expect run("status")
       == "A restore is under way.\nLost lines: 4, 6, 7\n"
         + "Spare line 1-7/3 can't help, as it covers two or more lost lines: 4, 7\n{asking_for(9)}"
@@ -144,7 +152,7 @@ test "she isn't kept at the prompt for a lost line that the backup has" with sce
 
 test "whatever fails, a restore keeps all that it called lost or held" with scenarios {
   with_line_4_lost(() => {
-    typed = [line(5), line(6), "7: lost", torn_spares[0]]
+    typed = [line(5), line(6), "7: lost", sample_spares[0]]
     said = simulate(() => try_replay(typed)).stdout
     scenarios.power_loss()
 
@@ -170,12 +178,13 @@ test "lines that are held from two windows at once are both kept" with scenarios
   )
 }
 
-test "the ticket's torn notebook is restored, and gets its spare lines again" with scenarios {
+test "a torn notebook with a slip in it is restored, and gets its spare lines again"
+    with scenarios {
   on_new_computer(() => {
     expect run("restore") == asking_for(1)
     slip = "6: 4277 2A51 FY95 3JC3"
     torn: List<Text> = [line(1), line(2), "3: lost", "4: lost", "5: lost", slip, line(7), line(8)]
-    expect flagged(torn + torn_spares) == """
+    expect flagged(torn + sample_spares) == """
       Line 1 is right. Its entry goes on.
       Line 2 is right. Its entry goes on.
       Line 3 is lost.
@@ -216,12 +225,12 @@ test "the ticket's torn notebook is restored, and gets its spare lines again" wi
     expect run("stock") == last_stock
 
     heading = "Copy this into the notebook, then type it back with `confirm`:\n\n"
-    expect run("spare 3") == "{heading}{torn_spares.join("\n")}\n"
+    expect run("spare 3") == "{heading}{sample_spares.join("\n")}\n"
     outcome =
-      run_command("confirm", input: "{torn_spares[2]}\n1-7/3: nenm x8or 48a8 68ve pmy9 wg59\n")
+      run_command("confirm", input: "{sample_spares[2]}\n1-7/3: nenm x8or 48a8 68ve pmy9 wg59\n")
     expect outcome.stdout == "Spare line 3-6/3 is right.\nSpare line 1-7/3 is right.\n"
     expect outcome.exit_code == 1 and outcome.stderr.contains("2-8/3")
-    expect run("close") == "{heading}{torn_spares[1]}\n"
+    expect run("close") == "{heading}{sample_spares[1]}\n"
   })
 }
 
@@ -230,14 +239,9 @@ test "any three neighbouring lines come back, whether the spare lines are first 
   on_new_computer(() => {
     run_all(["restore"])
     first = each(1..=6)
-    torn = List.filled_by(8, at => if first <= at + 1 < first + 3 {
-      "{at + 1}: lost"
-    } else {
-      line(at + 1)
-    })
-
-    said = replay(each(torn + torn_spares, torn_spares + torn))
-    expect shop.notebook_lines(said) == torn_notebook[first - 1..first + 2]
+    torn = notebook_with_gap(first, 3)
+    said = replay(each(torn + sample_spares, sample_spares + torn))
+    expect shop.notebook_lines(said) == sample_notebook[first - 1..first + 2]
     run_all(["finish 8"])
     expect run("stock") == last_stock
   })
@@ -249,19 +253,19 @@ test "a notebook that can't be rebuilt can be corrected, and piped again from it
     torn: List<Text> = [line(3), "4: lost", line(5), line(6), line(7)]
     complaint = "Line 4 can't be rebuilt. Check these: 7, 1-7/3\n"
     for _ in 0..2 {
-      said = flagged(torn + [miscopied(torn_spares[0], 9)])
+      said = flagged(torn + [miscopied(sample_spares[0], 9)])
       expect said.ends_with("Spare line 1-7/3 is held.\n{complaint}") and said.count(complaint) == 1
     }
 
     expect flagged([line(8)]) == "Line 8 is held.\n{complaint}"
-    expect replay(torn + [torn_spares[0]]).contains("Line 8 is right.")
+    expect replay(torn + [sample_spares[0]]).contains("Line 8 is right.")
   })
 }
 
 test "a spare line that's wrong or can't help doesn't get in the way of another" with scenarios {
   with_line_4_lost(() => {
-    far = torn_spares[0].replace("1-7/3", "1-9223372036854775807/1")
-    expect flagged([far, torn_spares[0].replace("1-7/3", "4-4/3")])
+    far = sample_spares[0].replace("1-7/3", "1-9223372036854775807/1")
+    expect flagged([far, sample_spares[0].replace("1-7/3", "4-4/3")])
       .ends_with("Line 4 can't be rebuilt. Check these: 4-4/3\n")
     expect replay([line(4).replace("4:", "4-4/2:")]).contains("Line 4 is right.")
   })
@@ -270,7 +274,7 @@ test "a spare line that's wrong or can't help doesn't get in the way of another"
 test "whatever fails, lines are rebuilt and applied together or not at all" with scenarios {
   with_line_4_lost(() => {
     _ = replay([line(5), line(6), line(7)])
-    check_all_or_nothing("replay", input: torn_spares[0], reads: ["status"])
+    check_all_or_nothing("replay", input: sample_spares[0], reads: ["status"])
   })
 }
 
@@ -278,7 +282,7 @@ test "a line that can't be rebuilt is reported once, when the piped lines end" w
   with_line_4_lost(() => {
     _ = replay([line(5), miscopied(line(6), 9), "7: lost"])
     _ = flagged([line(4)])
-    _ = replay([miscopied(torn_spares[0], 9)])
+    _ = replay([miscopied(sample_spares[0], 9)])
     expect flagged([line(6), line(8)])
       .ends_with("2027-01-06.\nLine 8 is held.\nLine 7 can't be rebuilt. Check these: 1-7/3\n")
     expect run("status").ends_with(asking_for(9))
@@ -288,7 +292,7 @@ test "a line that can't be rebuilt is reported once, when the piped lines end" w
 test "a person is told at once that a line can't be rebuilt" with scenarios {
   with_line_4_lost(() => {
     typing = start_command("replay", has_terminal: true)
-    type_line(typing, torn_spares[0].replace("1-7/3", "4-4/3"), "Line 4 can't be rebuilt.")
+    type_line(typing, sample_spares[0].replace("1-7/3", "4-4/3"), "Line 4 can't be rebuilt.")
     typing.type_text("\n")
     expect typing.wait_for_exit(1s) == 0
     expect typing.terminal_output().count("can't be rebuilt") == 1
@@ -299,7 +303,7 @@ test "a held slip stops the run that typed it at once, and a later run only if i
     with scenarios {
   with_line_4_lost(() => {
     held: List<Text> = [line(5), miscopied(line(6), 9)]
-    rest: List<Text> = [line(4), torn_spares[2]]
+    rest: List<Text> = [line(4), sample_spares[2]]
     if each(true, false) {
       expect flagged(held + rest + [line(6)]).ends_with("^\n")
     } else {
@@ -315,13 +319,13 @@ test "if the backup has the notebook's lost last line, it's trusted, or left out
     with scenarios {
   on_new_computer(() => {
     run_all(["restore"])
-    _ = replay(torn_notebook)
+    _ = replay(sample_notebook)
     run_all(["finish 8"])
     backup = back_up()
 
     is_trusted = each(true, false)
     run_all(["restore {backup} --replace {if is_trusted { "" } else { "--up-to 7" }}"])
-    _ = replay([line(7), "8: lost", torn_spares[1]])
+    _ = replay([line(7), "8: lost", sample_spares[1]])
     expect run_command("finish 8").exit_code == if is_trusted { 1 } else { 0 }
     if is_trusted { run_all(["finish 8 --without-notebook"]) }
     expect run("stock") == last_stock
@@ -336,7 +340,7 @@ fn goes_on_to(number: Int) -> Text {
 test "the spare lines show that the last page is torn off, and rebuild it" with scenarios {
   on_new_computer(() => {
     run_all(["restore"])
-    said = replay(torn_notebook[..6] + torn_spares)
+    said = replay(sample_notebook[..6] + sample_spares)
     before = scenarios.read_file_bytes(shop.working_file)
     expect run_command("finish 6 {each("", "--without-notebook")}")
       == refusal("{goes_on_to(8)} If a label is miscopied, add --give-up.")
@@ -355,7 +359,7 @@ test "the warning names the last line that isn't accepted, held or lost" with sc
     _ = replay([line(5), miscopied(line(6), 9), line(7), line(8), "9: lost"])
     _ = flagged([line(4)])
     (label, last) = each(("3-9/3", some(6)), ("2-8/3", none), ("7-9/1", none), ("2-11/3", 11))
-    said = replay([torn_spares[0].replace("1-7/3", label)])
+    said = replay([sample_spares[0].replace("1-7/3", label)])
     warning = if last is some(number) { "{goes_on_to(number)}\n" } else { "" }
     expect said == "Spare line {label} is held.\n{warning}{asking_for(6)}"
   })
@@ -365,7 +369,7 @@ test "--give-up gets past a miscopied label, and past nothing else" with scenari
   on_new_computer(() => {
     run_all(["restore"])
     last = each(10, Int.max_value())
-    _ = replay(torn_notebook + [torn_spares[0].replace("1-7/3", "1-{last}/3")])
+    _ = replay(sample_notebook + [sample_spares[0].replace("1-7/3", "1-{last}/3")])
     expect run_command("finish 8").stderr.contains(goes_on_to(last))
     expect run_command("finish {each(6, 7, 9)} --give-up").exit_code == 1
     run_all(["finish 8 --give-up"])
@@ -376,16 +380,16 @@ test "--give-up gets past a miscopied label, and past nothing else" with scenari
   })
 }
 
-test "the ticket's corrected notebook is restored by its second run" with scenarios {
+test "a notebook with two slips is corrected, and restored by its second run" with scenarios {
   on_new_computer(() => {
     expect run("restore") == asking_for(1)
     held = "Line 1 is lost.\n" + List.filled_by(6, at => "Line {at + 2} is held.\n").join("")
-    var torn: List<Text> = [Text("1: lost")] + torn_notebook[1..7]
+    var torn: List<Text> = [Text("1: lost")] + sample_notebook[1..7]
     slips = torn.map(text => text.replace("KN60", "KN6D").replace("K0CM", "K0GM"))
-    expect flagged(slips + torn_spares[..1])
+    expect flagged(slips + sample_spares[..1])
       == "{held}Spare line 1-7/3 is held.\nLine 1 can't be rebuilt. Check these: 4, 7, 1-7/3\n"
 
-    expect replay(torn + torn_spares[..2]) == held + """
+    expect replay(torn + sample_spares[..2]) == held + """
       Line 1 is rebuilt. Write it in the notebook:
         1: JEHJ NJD4 J824 YG0C DWF8 RYDV
       Line 1 is right. Its entry goes on.
@@ -427,9 +431,9 @@ test "the ticket's corrected notebook is restored by its second run" with scenar
 test "a miscopied label doesn't stop the corrected notebook" with scenarios {
   on_new_computer(() => {
     run_all(["restore"])
-    torn = [Text("1: lost")] + torn_notebook[1..]
-    _ = flagged([torn_spares[0].replace("1-7/3", "1-4/3")] + torn[..4])
-    _ = replay(torn_spares[..1] + torn)
+    torn = notebook_with_gap(1, 1)
+    _ = flagged([sample_spares[0].replace("1-7/3", "1-4/3")] + torn[..4])
+    _ = replay(sample_spares[..1] + torn)
     run_all(["finish 8"])
     expect run("stock") == last_stock
   })
@@ -459,7 +463,7 @@ test "whatever slips were held before, the corrected notebook restores in one pi
     }
 
     for at, copying in earlier_spares {
-      spare = torn_spares[at]
+      spare = sample_spares[at]
       tries.push(match copying {
         :right => spare
         :slip => miscopied(spare, 9)
@@ -470,13 +474,8 @@ test "whatever slips were held before, the corrected notebook restores in one pi
 
     for text in tries { _ = try_replay([text]) }
 
-    torn = List.filled_by(8, at => if first_lost <= at + 1 < first_lost + lost_count {
-      "{at + 1}: lost"
-    } else {
-      line(at + 1)
-    })
-
-    _ = replay(if has_spares_first { torn_spares + torn } else { torn + torn_spares })
+    torn = notebook_with_gap(first_lost, lost_count)
+    _ = replay(if has_spares_first { sample_spares + torn } else { torn + sample_spares })
     run_all(["finish 8"])
     expect run("stock") == last_stock
   })
@@ -488,7 +487,7 @@ test "a notebook that's restored as far as a held slip carries on, and makes a g
     expect run("restore") == asking_for(1)
     slip = "6: 4277 2A51 FY95 3JC3"
     typed: List<Text> = [
-      torn_spares[1],
+      sample_spares[1],
       line(1),
       line(2),
       line(3),
